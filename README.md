@@ -1,0 +1,3 @@
+# Match My Reach
+
+A climbing duel between differently built bodies, played in a terminal.

@@ -1,0 +1,72 @@
+// The wall: a grid of bolt holes, some of which have a hold or a foot chip.
+import random
+
+pub const column_count = 11
+pub const row_count = 20
+pub const bolt_spacing_cm = 25
+
+pub type Column = Int where 0 <= it < column_count
+pub type Row = Int where 1 <= it <= row_count
+
+// A bolt hole. It's named like a chess square, from a1 at the bottom left.
+pub data Spot { column: Column, row: Row }
+
+pub table Grip | symbol: Str {
+  jug          | "U"
+  sloper       | "O"
+  crimp        | "="
+}
+
+pub data Hold { spot: Spot, grip: Grip }
+
+// Chips are too small for a hand.
+pub data Wall { holds: List<Hold>, chips: List<Spot> }
+
+// Every wall has these, and every climb begins on them.
+pub const start_hold = Hold { spot: Spot { column: 5, row: 6 }, grip: :jug }
+pub const left_start_chip = Spot { column: 4, row: 1 }
+pub const right_start_chip = Spot { column: 6, row: 1 }
+
+const holds_per_row = 3
+const chips_per_row = 2
+
+// Nobody's feet get higher than this while their hands are on the wall.
+const top_chip_row = 17
+
+pub fn column_letter(column: Column) -> Char { Char(u8('a') + u8(column)) }
+
+pub fn Spot.name(self) -> Text { "{column_letter(@column)}{@row}" }
+
+// Reads a name such as "f12".
+pub fn parse_spot(name: Str) -> Spot? {
+  letter = try name.get(0)
+  column = try Column.of(Int(letter) - Int('a'))
+  row = try Row.of(try name.bytes[1..].parse_digits(10))
+  Spot { column, row }
+}
+
+pub fn Wall.hold_at(self, spot: Spot) -> Hold? { @holds.first_where(hold => hold.spot == spot) }
+
+// Returns one of a seed's walls. The holds are in order, from the bottom up and then left to right.
+pub fn generate(seed: Int, number: Int) -> Wall {
+  var rng = random.stream(seed, number)
+  var wall = Wall { holds: [start_hold], chips: [left_start_chip, right_start_chip] }
+
+  for row in 2..=row_count {
+    var free = List.filled_by(column_count, column => Spot { column, row })
+    free.retain(spot => spot != start_hold.spot)
+    rng.shuffle(edit free)
+
+    if row > start_hold.spot.row {
+      for _ in 0..holds_per_row {
+        grip = Grip.all[rng.below(Grip.all.size)]
+        wall.holds.push(Hold { spot: free.remove(0), grip })
+      }
+    }
+
+    if row <= top_chip_row { wall.chips.extend(free[..chips_per_row]) }
+  }
+
+  wall.holds.sort_by(hold => (hold.spot.row, hold.spot.column))
+  wall
+}

@@ -1,0 +1,19 @@
+test "a spot's name reads back as that spot" (spot: Spot) { expect parse_spot(spot.name()) == spot }
+
+expect start_hold.spot.name() == "f6"
+
+test "a name that's off the wall isn't a spot" {
+  expect parse_spot(each("", "a", "7", "a0", "a21", "l3", "a-1", "a+1", "é1", "a1x")) is none
+  expect parse_spot("a99999999999999999999999") is none
+}
+
+test "a seed gives the same wall each time, and a new one for each number" (seed: Int) {
+  expect generate(seed, 1) == generate(seed, 1)
+  expect generate(seed, 1) != generate(seed, 2)
+}
+
+test "no bolt hole is used twice" (seed: Int) {
+  wall = generate(seed, 1)
+  spots = wall.holds.map(hold => hold.spot) + wall.chips
+  expect Set.of(spots).size == spots.size
+}
