@@ -11,10 +11,11 @@ pub type Row = Int where 1 <= it <= row_count
 // A bolt hole. It's named like a chess square, from a1 at the bottom left.
 pub data Spot { column: Column, row: Row }
 
-pub table Grip | symbol: Str {
-  jug          | "U"
-  sloper       | "O"
-  crimp        | "="
+// A hold that can be caught may end a swing.
+pub table Grip | symbol: Str | can_be_caught: Bool {
+  jug          | "U"         | true
+  sloper       | "O"         | true
+  crimp        | "="         | false
 }
 
 pub data Hold { spot: Spot, grip: Grip }
@@ -36,6 +37,23 @@ const top_chip_row = 17
 pub fn column_letter(column: Column) -> Char { Char(u8('a') + u8(column)) }
 
 pub fn Spot.name(self) -> Text { "{column_letter(@column)}{@row}" }
+
+fn Spot.squared_cm_to(self, other: Spot) -> Int {
+  across = (@column - other.column) * bolt_spacing_cm
+  up = (@row - other.row) * bolt_spacing_cm
+  across * across + up * up
+}
+
+pub fn Spot.is_within(self, limit_cm: u8, other: Spot) -> Bool {
+  @squared_cm_to(other) <= Int(limit_cm) * Int(limit_cm)
+}
+
+// This rounds up, so that a distance that's over a limit never prints as equal to it.
+pub fn Spot.cm_to(self, other: Spot) -> Int {
+  squared = @squared_cm_to(other)
+  root = squared.isqrt()
+  if root * root == squared { root } else { root + 1 }
+}
 
 // Reads a name such as "f12".
 pub fn parse_spot(name: Str) -> Spot? {

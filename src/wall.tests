@@ -17,3 +17,10 @@ test "no bolt hole is used twice" (seed: Int) {
   spots = wall.holds.map(hold => hold.spot) + wall.chips
   expect Set.of(spots).size == spots.size
 }
+
+expect Spot { column: 0, row: 1 }.cm_to(Spot { column: 3, row: 5 }) == 125
+expect Spot { column: 0, row: 1 }.cm_to(Spot { column: 1, row: 2 }) == 36
+
+test "a printed distance is over a limit just when the real one is" (a: Spot, b: Spot, limit: u8) {
+  expect a.is_within(limit, b) == (a.cm_to(b) <= limit)
+}
