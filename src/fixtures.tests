@@ -1,8 +1,17 @@
-// Short ways for tests to name spots and holds.
-import ./wall { Grip, Hold, Spot, parse_spot }
+// Short ways for tests to name spots, holds and routes.
+import ./route { Route }
+import ./wall { Grip, Hold, Spot, left_start_chip, parse_spot, right_start_chip, start_hold }
 
 pub fn at(name: Str) -> Spot {
   parse_spot(name) else panic("a test names a spot that's off the wall")
 }
 
 pub fn hold(name: Str, grip: Grip) -> Hold { Hold { spot: at(name), grip } }
+
+// A route with the start's hold and chips, and these others.
+pub fn route_of(holds: [Hold], chips: [Str] = []) -> Route {
+  Route {
+    holds: [start_hold] + holds,
+    chips: [left_start_chip, right_start_chip] + chips.map(name => at(name)),
+  }
+}

@@ -1,0 +1,31 @@
+import ./fixtures { at, hold, route_of }
+
+test "a climb ends when a hand is on the newest hold" {
+  var climb = Climb(:springy, route_of([hold("f8", :jug), hold("g10", :crimp)], ["e3", "g3"]))
+  expect climb.make(:hand(:left, hold("f8", :jug)))
+  expect not climb.make(:hand(:right, hold("g10", :crimp)))
+  expect climb.make(:foot(:left, at("e3"))) and climb.make(:foot(:right, at("g3")))
+  expect not climb.is_finished()
+
+  expect climb.make(:hand(:right, hold("g10", :crimp)))
+  expect climb.is_finished()
+  expect climb.steps.size == 4 and climb.stamina() == Build.springy.stamina - 4
+}
+
+test "what isn't on can't be used" {
+  var climb = Climb(:tall, route_of([hold("f8", :crimp)], ["f7"]))
+  expect not climb.make(:hand(:left, hold("e7", :jug)))
+  expect not climb.make(:hand(:left, hold("f8", :jug)))
+  expect not climb.make(:hand(:left, hold("f7", :jug)))
+  expect not climb.make(:foot(:left, at("e2")))
+  expect climb.steps.is_empty()
+}
+
+test "the last of the stamina can be spent, and no more" {
+  jug = hold("f7", :jug)
+  var climb = Climb(each(Build.all), route_of([jug]))
+  for _ in 0..climb.build.stamina { expect climb.make(:hand(:left, jug)) }
+  expect climb.stamina() == 0
+  expect not climb.make(:hand(:left, jug))
+  expect climb.make(:foot(:left, none))
+}

@@ -1,0 +1,72 @@
+// The rules of climbing as README.md words them, for claims to use. They're kept apart from the
+// code that applies them, so that one slip can't change both.
+import ./body { Build, Move, Pose, grip_effort, swing_effort }
+import ./route { Route }
+import ./wall { Spot }
+
+spec fn is_near(a: Spot, b: Spot, limit_cm: Int) -> Bool {
+  across = 25 * (a.column - b.column)
+  up = 25 * (a.row - b.row)
+  across * across + up * up <= limit_cm * limit_cm
+}
+
+spec fn foot_fits(build: Build, pose: Pose, foot: Spot?) -> Bool {
+  spot = foot else return true
+  is_near(spot, pose.left_hand, build.reach)
+    and is_near(spot, pose.right_hand, build.reach)
+    and 25 * spot.row + build.tuck <= 25 * min(pose.left_hand.row, pose.right_hand.row)
+}
+
+// The body is neither stretched, folded nor crossed further than it goes.
+pub spec fn fits(build: Build, pose: Pose) -> Bool {
+  is_near(pose.left_hand, pose.right_hand, build.span)
+    and pose.left_hand.column <= pose.right_hand.column + 1
+    and foot_fits(build, pose, pose.left_foot)
+    and foot_fits(build, pose, pose.right_foot)
+    and if pose.left_foot is some(left) and pose.right_foot is some(right) {
+      is_near(left, right, build.stride) and left.column <= right.column
+    }
+}
+
+spec fn one_if(condition: Bool) -> Int {
+  if condition { 1 } else { 0 }
+}
+
+pub spec fn limbs_moved(before: Pose, after: Pose) -> Int {
+  one_if(before.left_hand != after.left_hand)
+    + one_if(before.right_hand != after.right_hand)
+    + one_if(before.left_foot != after.left_foot)
+    + one_if(before.right_foot != after.right_foot)
+}
+
+spec fn feet_on(pose: Pose) -> Int {
+  one_if(pose.left_foot is not none) + one_if(pose.right_foot is not none)
+}
+
+// The move puts the limbs where it says, on something that's on, and the build can start it.
+pub spec fn is_move(build: Build, route: Route, before: Pose, move: Move, after: Pose) -> Bool {
+  match move {
+    :hand(side, hold) => route.holds.has(hold)
+      and feet_on(before) >= 1
+      and (if side is :left { after.left_hand } else { after.right_hand }) == hold.spot
+    :foot(side, place) => (if side is :left { after.left_foot } else { after.right_foot }) == place
+      and if place is some(spot) {
+        route.chips.has(spot) or any hold in route.holds { hold.spot == spot }
+      }
+    :swing(hold) => route.holds.has(hold)
+      and hold.grip is not :crimp
+      and is_near(before.left_hand, hold.spot, build.swing)
+      and is_near(before.right_hand, hold.spot, build.swing)
+      and after.left_hand == hold.spot
+      and after.right_hand == hold.spot
+      and feet_on(after) == 0
+  }
+}
+
+pub spec fn price(build: Build, before: Pose, move: Move) -> Int {
+  match move {
+    :hand(_, hold) => grip_effort(build, hold.grip) + one_if(feet_on(before) < 2)
+    :foot(_, _) => 0
+    :swing(hold) => grip_effort(build, hold.grip) + swing_effort(build)
+  }
+}
