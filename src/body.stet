@@ -43,6 +43,10 @@ const max_crossed_columns = 1
 
 pub type Side = left | right
 
+pub fn Side.other(self) -> Side {
+  if self is :left { :right } else { :left }
+}
+
 // A foot that's none hangs free.
 pub data Pose { left_hand: Spot, right_hand: Spot, left_foot: Spot?, right_foot: Spot? }
 
@@ -73,9 +77,21 @@ pub fn Pose.after(self, move: Move) -> Pose {
   }
 }
 
+pub fn Pose.hand(self, side: Side) -> Spot {
+  if side is :left { @left_hand } else { @right_hand }
+}
+
+pub fn Pose.foot(self, side: Side) -> Spot? {
+  if side is :left { @left_foot } else { @right_foot }
+}
+
 pub fn Pose.has_hand_on(self, spot: Spot) -> Bool { @left_hand == spot or @right_hand == spot }
 
 pub fn Pose.has_a_foot_on(self) -> Bool { @left_foot is not none or @right_foot is not none }
+
+pub fn Pose.has_tangled_hands(self) -> Bool {
+  @left_hand.column - @right_hand.column > max_crossed_columns
+}
 
 fn Pose.has_both_feet_on(self) -> Bool { @left_foot is not none and @right_foot is not none }
 
@@ -92,7 +108,7 @@ fn Build.can_straddle(self, left_foot: Spot?, right_foot: Spot?) -> Bool {
 
 fn Build.can_hold(self, pose: Pose) -> Bool {
   pose.left_hand.is_within(@span, pose.right_hand)
-    and pose.left_hand.column - pose.right_hand.column <= max_crossed_columns
+    and not pose.has_tangled_hands()
     and @can_stand(pose.left_foot, pose.left_hand)
     and @can_stand(pose.left_foot, pose.right_hand)
     and @can_stand(pose.right_foot, pose.left_hand)

@@ -1,13 +1,15 @@
 // Searches hand and foot positions for the least tiring way to a route's newest hold.
 import ./body { Build, Move, Pose, Side, start_pose }
 import ./climb { Climb }
+import ./gap
 import ./route { Route }
 
 pub type Attempt =
   | finished(Climb)
   // Even the easiest way takes too much stamina. The climb is that way, up to the move that fails.
   | too_tired(climb: Climb, next: Move, needed: Int)
-  | out_of_reach
+  // There's no way at any cost. The climb goes as close as the climber's stamina allows.
+  | out_of_reach(Climb)
 
 // A way of getting to a pose: its total effort, and the last of its moves.
 data Visit { pose: Pose, effort: Int, move_count: Int, link: Link? }
@@ -22,18 +24,20 @@ pub fn attempt(build: Build, route: Route) -> Attempt {
   }
 
   found = explore(build, route)
-  if not found.is_finished { return :out_of_reach }
-
-  finish = found.visits[found.visits.size - 1]
-  var climb = Climb(build, route)
-  for move in found.moves_to(finish) {
-    if climb.make(move) { continue }
-    if finish.effort <= build.stamina { panic("the search made a move that the rules refuse") }
-    return :too_tired(climb, move, finish.effort)
+  end = if found.is_finished {
+    found.visits[found.visits.size - 1]
+  } else {
+    found.closest(build, route)
   }
 
-  if not climb.is_finished() { panic("the search stopped short of the hold") }
-  :finished(climb)
+  var climb = Climb(build, route)
+  for move in found.moves_to(end) {
+    if climb.make(move) { continue }
+    if end.effort <= build.stamina { panic("the search made a move that the rules refuse") }
+    return :too_tired(climb, move, end.effort)
+  }
+
+  if climb.is_finished() { :finished(climb) } else { :out_of_reach(climb) }
 }
 
 // This is Dijkstra's search. It ignores the limit on stamina, so that a climber who's too tired can
@@ -88,6 +92,13 @@ fn every_move(route: Route) -> List<Move> {
 
   for hold in route.holds { moves.push(:swing(hold)) }
   moves
+}
+
+fn Exploration.closest(self, build: Build, route: Route) -> Visit {
+  affordable = @visits.filter(visit => visit.effort <= build.stamina)
+  affordable.min_by(
+    visit => gap.shortfall_cm(build, visit.pose, route.target()) else Int.max_value()
+  ) else panic("the start takes no effort")
 }
 
 fn Exploration.moves_to(self, end: Visit) -> List<Move> {

@@ -13,7 +13,7 @@ test "one climber reaches, another swings, and a third can't get there" {
   expect moves_of(:tall, route_of([jug])) == [Move.hand(:right, jug)]
     or moves_of(:tall, route_of([jug])) == [Move.hand(:left, jug)]
   expect moves_of(:springy, route_of([jug])) == [Move.swing(jug)]
-  expect attempt(:springy, route_of([hold("g9", :crimp)])) is :out_of_reach
+  expect attempt(:springy, route_of([hold("g9", :crimp)])) is :out_of_reach(_)
 }
 
 test "a climber finds another way, around a hold that would tire them" {
@@ -36,6 +36,13 @@ test "a climber who runs out of stamina stops before the move that's too much" {
   expect climb.pose().left_hand == at("f14")
   expect next == :swing(hold("f18", :jug))
   expect needed > Build.bendy.stamina
+}
+
+test "a climber who can't reach gets as close as they can" {
+  route = route_of([hold("f8", :jug), hold("f16", :crimp)], ["f4"])
+  :out_of_reach(climb) = attempt(:strong, route) else panic("f16 is far from any foothold")
+  expect [climb.pose().left_foot, climb.pose().right_foot].has(at("f4"))
+  expect climb.pose().has_hand_on(at("f8"))
 }
 
 // The model below is written from README.md's rules, and calls none of the code that applies them.
@@ -136,7 +143,7 @@ fn least_effort(build: Build, route: Route) -> Int? {
   match attempt(build, route) {
     :finished(climb) => build.stamina - climb.stamina()
     :too_tired(_, _, needed) => needed
-    :out_of_reach => none
+    :out_of_reach(_) => none
   }
 }
 
@@ -152,5 +159,15 @@ test "the model's routes have every kind of outcome" {
   attempts = List.filled_by(200, seed => attempt(Build.all[seed % 4], drawn_route(seed)))
   expect attempts.count(each_one => each_one is :finished(_)) >= 10
   expect attempts.count(each_one => each_one is :too_tired(_, _, _)) >= 10
-  expect attempts.count(each_one => each_one is :out_of_reach) >= 10
+  expect attempts.count(each_one => each_one is :out_of_reach(_)) >= 10
+}
+
+test "a hold that's out of reach is explained by limits that it's really over" (
+  build: Build,
+  seed: Int,
+) {
+  route = drawn_route(seed)
+  :out_of_reach(climb) = attempt(build, route) else return
+  shortfall = gap.shortfall_cm(build, climb.pose(), route.target()) else panic("there's no reason")
+  expect shortfall > 0
 }
