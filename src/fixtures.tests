@@ -1,6 +1,6 @@
-// Short ways for tests to name spots, holds and routes.
+// Short ways for tests to name spots, holds, routes and walls.
 import ./route { Route }
-import ./wall { Grip, Hold, Spot, left_start_chip, parse_spot, right_start_chip, start_hold }
+import ./wall { Grip, Hold, Spot, Wall, left_start_chip, parse_spot, right_start_chip, start_hold }
 
 pub fn at(name: Str) -> Spot {
   parse_spot(name) else panic("a test names a spot that's off the wall")
@@ -14,4 +14,9 @@ pub fn route_of(holds: [Hold], chips: [Str] = []) -> Route {
     holds: [start_hold] + holds,
     chips: [left_start_chip, right_start_chip] + chips.map(name => at(name)),
   }
+}
+
+// A wall with the start's hold and chips, and these other holds.
+pub fn wall_of(holds: [Hold]) -> Wall {
+  Wall { holds: [start_hold] + holds, chips: route_of([]).chips }
 }

@@ -1,0 +1,109 @@
+// One wall's worth of the duel: the climbers take turns to add a hold, until one of them can't go
+// on.
+import ./body { Build }
+import ./climb { Climb }
+import ./route { Route }
+import ./search { Attempt, attempt }
+import ./wall { Hold, Spot, Wall }
+
+// A new hold is at most this far from the one before.
+pub const max_gap_cm: u8 = 125
+
+pub type Player = human | computer
+
+pub fn Player.other(self) -> Player {
+  if self is :human { :computer } else { :human }
+}
+
+pub data Builds { human: Build, computer: Build }
+
+pub fn Builds.of(self, player: Player) -> Build {
+  if player is :human { @human } else { @computer }
+}
+
+// A hold that counts, with its setter's own way up to it.
+pub type Challenge { pub readonly setter: Player, pub readonly climb: Climb }
+  claim @climb.is_finished()
+
+pub fn Challenge.hold(self) -> Hold { @climb.route.target() }
+
+pub type Refusal = no_hold | not_higher | too_far | not_climbed(Attempt)
+
+pub type Round {
+  pub readonly wall: Wall,
+  pub readonly builds: Builds,
+  pub readonly route: Route,
+  pub readonly setter: Player,  // This is whose turn it is.
+  pub readonly challenges: List<Challenge> = [],
+}
+  // Every hold but the start was climbed by its setter, with only the holds that were on by then.
+  claim @route.holds.size == @challenges.size + 1
+  claim every i, challenge in @challenges {
+    challenge.climb.build == @builds.of(challenge.setter)
+      and challenge.climb.route.holds == @route.holds[..i + 2]
+      and challenge.climb.route.chips == @route.chips
+  }
+
+pub fn Round.new(wall: Wall, builds: Builds, setter: Player) -> Round {
+  Round { wall, builds, route: Route(wall), setter }
+}
+
+fn Round.misplacement(self, spot: Spot) -> Refusal? {
+  last = @route.target().spot
+  if spot.row <= last.row { return :not_higher }
+  if not spot.is_within(max_gap_cm, last) { return :too_far }
+  none
+}
+
+// Has the setter try a hold, without adding it.
+pub fn Round.try_out(self, spot: Spot) -> Challenge {
+  claim if succeeds {
+    result.setter == @setter
+      and result.hold().spot == spot
+      and result.climb.build == @builds.of(@setter)
+      and result.climb.route.holds == @route.holds + [result.hold()]
+      and result.climb.route.chips == @route.chips
+  }
+
+  hold = @wall.hold_at(spot) else fail Refusal.no_hold
+  if @misplacement(spot) is some(refusal) { fail refusal }
+
+  tried = attempt(@builds.of(@setter), @route.with_hold(hold))
+  :finished(climb) = tried else fail Refusal.not_climbed(tried)
+  Challenge { setter: @setter, climb }
+}
+
+// Every challenge that the setter could make. A setter who has none loses the round.
+pub fn Round.options(self) -> List<Challenge> {
+  var options = List<Challenge>()
+  for hold in @wall.holds {
+    options.push(@try_out(hold.spot) catch Refusal(_) { continue })
+  }
+
+  options
+}
+
+// A challenge, and the other climber's answer to it. An answer that isn't finished loses the round.
+pub data Turn { challenge: Challenge, answer: Attempt }
+
+// Adds a hold to the route, if the setter can climb to it, and passes the turn.
+pub fn Round.set(edit self, spot: Spot) -> Turn {
+  claim if fails { identical(self, old self) }
+  claim if succeeds {
+    @challenges == old @challenges + [result.challenge]
+      and result.challenge.setter == old @setter
+      and @route.target().spot == spot
+      and @setter != old @setter
+      and @builds == old @builds
+  }
+
+  claim if succeeds and result.answer is :finished(climb) {
+    climb.build == @builds.of(@setter) and climb.route == @route and climb.is_finished()
+  }
+
+  challenge = @try_out(spot)
+  @route = challenge.climb.route
+  @challenges.push(challenge)
+  @setter = @setter.other()
+  Turn { challenge, answer: attempt(@builds.of(@setter), @route) }
+}

@@ -1,0 +1,47 @@
+import ./fixtures { at, hold, wall_of }
+
+const builds = Builds { human: :tall, computer: :springy }
+
+// From the start's chips, only a tall climber reaches g9, and only a springy one swings to f11.
+const small_wall = wall_of([
+  hold("c6", :jug),
+  hold("e7", :jug),
+  hold("g9", :crimp),
+  hold("f11", :jug),
+  hold("f12", :jug),
+])
+
+test "a hold that both can climb stays on, and the turn passes" {
+  var round = Round(small_wall, builds, :human)
+  turn = round.set(at("e7"))
+  expect turn.challenge.climb.build == :tall
+  expect turn.answer is :finished(climb) and climb.build == :springy
+  expect round.setter == :computer and round.route.target() == hold("e7", :jug)
+}
+
+test "each build has a hold that stumps the other" {
+  var first = Round(small_wall, builds, :human), second = Round(small_wall, builds, :computer)
+  expect first.set(at("g9")).answer is :out_of_reach(_)
+  expect second.set(at("f11")).answer is :out_of_reach(_)
+}
+
+test "a hold that its setter can't climb doesn't count, even if the rival could" {
+  var round = Round(small_wall, builds, :human)
+  expect round.set(at("f11")) fails :not_climbed(_)
+  expect round.setter == :human and round.route.holds.size == 1
+}
+
+test "a new hold is above the last, and near it" {
+  var round = Round(small_wall, builds, :computer)
+  expect round.set(at(each("a1", "e1"))) fails :no_hold
+  expect round.set(at(each("f6", "c6"))) fails :not_higher
+  expect round.set(at("f12")) fails :too_far
+}
+
+test "the options are the holds that the setter can climb" {
+  expect Round(small_wall, builds, :human).options().map(option => option.hold().spot.name())
+    == ["e7", "g9"]
+  expect Round(small_wall, builds, :computer).options().map(option => option.hold().spot.name())
+    == ["e7", "f11"]
+  expect Round(wall_of([]), builds, :human).options().is_empty()
+}
