@@ -7,30 +7,33 @@ import ./wall { Grip, Hold, Spot, bolt_spacing_cm, left_start_chip, right_start_
 // - stride: the most from foot to foot
 // - tuck: the least that each foot stays below each hand
 // - swing: the most that either hand travels in a swing
+//
+// These numbers and the efforts below were tuned by self-play, until no build won much more than
+// half of its rounds against any other.
 pub table Build | span: u8 | reach: u8 | stride: u8 | tuck: u8 | swing: u8 | stamina: u8 {
-  tall          | 200      | 225       | 150        | 100      | 100       | 16
-  springy       | 170      | 190       | 125        | 75       | 150       | 16
-  strong        | 150      | 180       | 110        | 75       | 110       | 18
-  bendy         | 165      | 190       | 200        | 25       | 100       | 16
+  tall          | 200      | 230       | 150        | 100      | 100       | 10
+  springy       | 175      | 200       | 135        | 75       | 150       | 10
+  strong        | 160      | 190       | 125        | 75       | 125       | 10
+  bendy         | 160      | 180       | 175        | 50       | 100       | 9
 }
 
 // The stamina that it takes to put a hand on a hold.
 pub table grip_effort(build: Build, grip: Grip) -> u8 {
   _        | :jug    => 1
   :tall    | :sloper => 2
-  :tall    | :crimp  => 4
-  :springy | :sloper => 3
+  :tall    | :crimp  => 3
+  :springy | :sloper => 2
   :springy | :crimp  => 3
   :strong  | :sloper => 2
   :strong  | :crimp  => 1
   :bendy   | :sloper => 1
-  :bendy   | :crimp  => 3
+  :bendy   | :crimp  => 4
 }
 
 // The stamina that a swing takes, on top of the grip that it catches.
 pub table swing_effort(build: Build) -> u8 {
-  :tall    => 6
-  :springy => 3
+  :tall    => 4
+  :springy => 2
   :strong  => 4
   :bendy   => 5
 }

@@ -12,12 +12,12 @@ test "a tall climber reaches further from the same feet" {
 
 test "a span may be used to the last centimeter" {
   pose = Pose { left_hand: at("a6"), right_hand: at("a6"), left_foot: at("d2"), right_foot: none }
-  expect Build.strong.can_make(pose, :hand(:right, hold("g6", :jug)))
-  expect not Build.strong.can_make(pose, :hand(:right, hold("g7", :jug)))
+  expect Build.springy.can_make(pose, :hand(:right, hold("h6", :jug)))
+  expect not Build.springy.can_make(pose, :hand(:right, hold("h7", :jug)))
 }
 
 test "a bendy climber steps higher and wider" {
-  expect Build.bendy.can_make(start_pose, :foot(:left, at("e5")))
+  expect Build.bendy.can_make(start_pose, :foot(:left, at("e4")))
   expect not Build.springy.can_make(start_pose, :foot(:left, at("e4")))
   expect Build.bendy.can_make(start_pose, :foot(:left, at("a2")))
   expect not Build.tall.can_make(start_pose, :foot(:left, at("a2")))
@@ -46,5 +46,5 @@ test "feet are free, and a hand costs more with a foot off or in a swing" {
   expect Build.springy.effort(start_pose, :foot(:left, none)) == 0
   expect Build.springy.effort(start_pose, :hand(:left, jug)) == 1
   expect Build.springy.effort(Pose { ..start_pose, left_foot: none }, :hand(:left, jug)) == 2
-  expect Build.springy.effort(start_pose, :swing(jug)) == 4
+  expect Build.springy.effort(start_pose, :swing(jug)) == 3
 }

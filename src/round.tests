@@ -2,11 +2,11 @@ import ./fixtures { at, hold, wall_of }
 
 const builds = Builds { human: :tall, computer: :springy }
 
-// From the start's chips, only a tall climber reaches g9, and only a springy one swings to f11.
+// From the start's chips, only a tall climber reaches f9, and only a springy one swings to f11.
 const small_wall = wall_of([
   hold("c6", :jug),
   hold("e7", :jug),
-  hold("g9", :crimp),
+  hold("f9", :crimp),
   hold("f11", :jug),
   hold("f12", :jug),
 ])
@@ -21,7 +21,7 @@ test "a hold that both can climb stays on, and the turn passes" {
 
 test "each build has a hold that stumps the other" {
   var first = Round(small_wall, builds, :human), second = Round(small_wall, builds, :computer)
-  expect first.set(at("g9")).answer is :out_of_reach(_)
+  expect first.set(at("f9")).answer is :out_of_reach(_)
   expect second.set(at("f11")).answer is :out_of_reach(_)
 }
 
@@ -40,7 +40,7 @@ test "a new hold is above the last, and near it" {
 
 test "the options are the holds that the setter can climb" {
   expect Round(small_wall, builds, :human).options().map(option => option.hold().spot.name())
-    == ["e7", "g9"]
+    == ["e7", "f9"]
   expect Round(small_wall, builds, :computer).options().map(option => option.hold().spot.name())
     == ["e7", "f11"]
   expect Round(wall_of([]), builds, :human).options().is_empty()

@@ -9,11 +9,11 @@ fn moves_of(build: Build, route: Route) -> List<Move>? {
 }
 
 test "one climber reaches, another swings, and a third can't get there" {
-  jug = hold("g9", :jug)
+  jug = hold("f9", :jug)
   expect moves_of(:tall, route_of([jug])) == [Move.hand(:right, jug)]
     or moves_of(:tall, route_of([jug])) == [Move.hand(:left, jug)]
   expect moves_of(:springy, route_of([jug])) == [Move.swing(jug)]
-  expect attempt(:springy, route_of([hold("g9", :crimp)])) is :out_of_reach(_)
+  expect attempt(:springy, route_of([hold("f9", :crimp)])) is :out_of_reach(_)
 }
 
 test "a climber finds another way, around a hold that would tire them" {
@@ -33,8 +33,8 @@ test "feet move up to save a swing" {
 test "a climber who runs out of stamina stops before the move that's too much" {
   route = route_of([hold("f10", :jug), hold("f14", :jug), hold("f18", :jug)])
   :too_tired(climb, next, needed) = attempt(:bendy, route) else panic("it takes three swings")
-  expect climb.pose().left_hand == at("f14")
-  expect next == :swing(hold("f18", :jug))
+  expect climb.pose().left_hand == at("f10")
+  expect next == :swing(hold("f14", :jug))
   expect needed > Build.bendy.stamina
 }
 
