@@ -55,15 +55,17 @@ fn Round.misplacement(self, spot: Spot) -> Refusal? {
   none
 }
 
+// The challenge was climbed in the setter's own body, with this route and just one hold more.
+pub spec fn Round.is_fair(self, challenge: Challenge) -> Bool {
+  challenge.setter == @setter
+    and challenge.climb.build == @builds.of(@setter)
+    and challenge.climb.route.holds == @route.holds + [challenge.hold()]
+    and challenge.climb.route.chips == @route.chips
+}
+
 // Has the setter try a hold, without adding it.
 pub fn Round.try_out(self, spot: Spot) -> Challenge {
-  claim if succeeds {
-    result.setter == @setter
-      and result.hold().spot == spot
-      and result.climb.build == @builds.of(@setter)
-      and result.climb.route.holds == @route.holds + [result.hold()]
-      and result.climb.route.chips == @route.chips
-  }
+  claim if succeeds { @is_fair(result) and result.hold().spot == spot }
 
   hold = @wall.hold_at(spot) else fail Refusal.no_hold
   if @misplacement(spot) is some(refusal) { fail refusal }
@@ -75,6 +77,8 @@ pub fn Round.try_out(self, spot: Spot) -> Challenge {
 
 // Every challenge that the setter could make. A setter who has none loses the round.
 pub fn Round.options(self) -> List<Challenge> {
+  claim every option in result { @is_fair(option) }
+
   var options = List<Challenge>()
   for hold in @wall.holds {
     options.push(@try_out(hold.spot) catch Refusal(_) { continue })

@@ -1,0 +1,32 @@
+// How the computer chooses a hold.
+import random { Rng }
+import ./round { Challenge, Round }
+import ./search { attempt }
+
+// The computer thinks about only so many of its options, picked at random.
+pub table Level | options_weighed: Size? {
+  easy          | 1
+  normal        | 2
+  hard          | none
+}
+
+// Returns the challenge to set, or none if the setter can't climb to any hold.
+pub fn choose(round: Round, level: Level, edit rng: Rng) -> Challenge? {
+  // The computer has climbed whatever it sets, in its own body and on the route as it stands.
+  claim if result is some(choice) { round.is_fair(choice) }
+  claim (result is none) == round.options().is_empty()
+
+  var options = round.options()
+  rng.shuffle(edit options)
+  if level.options_weighed is some(count) { options.truncate(count) }
+  options.max_by(option => advantage(round, option))
+}
+
+// A hold that stumps the other climber comes first, and then one that tires them more than its
+// setter.
+fn advantage(round: Round, option: Challenge) -> (Bool, Int) {
+  match attempt(round.builds.of(round.setter.other()), option.climb.route) {
+    :finished(answer) => (false, option.climb.stamina() - answer.stamina())
+    :too_tired(_, _, _) | :out_of_reach(_) => (true, 0)
+  }
+}
