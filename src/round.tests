@@ -1,4 +1,5 @@
 import ./fixtures { at, hold, wall_of }
+import ./wall { generate }
 
 const builds = Builds { human: :tall, computer: :springy }
 
@@ -44,4 +45,9 @@ test "the options are the holds that the setter can climb" {
   expect Round(small_wall, builds, :computer).options().map(option => option.hold().spot.name())
     == ["e7", "f11"]
   expect Round(wall_of([]), builds, :human).options().is_empty()
+}
+
+test "whoever sets first has a hold to set" (build: Build, seed: Int) {
+  round = Round(generate(seed, 1), Builds { human: build, computer: :tall }, :human)
+  expect round.options().any(option => option.hold().spot.row == 7)
 }

@@ -67,6 +67,9 @@ pub fn parse_spot(name: Str) -> Spot? {
 
 pub fn Wall.hold_at(self, spot: Spot) -> Hold? { @holds.first_where(hold => hold.spot == spot) }
 
+// Each wall has a hold this close to the start, so that nobody loses before their first move.
+fn is_easy_opener(spot: Spot) -> Bool { spot.is_within(60, start_hold.spot) }
+
 // Returns one of a seed's walls. The holds are in order, from the bottom up and then left to right.
 pub fn generate(seed: Int, number: Int) -> Wall {
   var rng = random.stream(seed, number)
@@ -76,6 +79,11 @@ pub fn generate(seed: Int, number: Int) -> Wall {
     var free = List.filled_by(column_count, column => Spot { column, row })
     free.retain(spot => spot != start_hold.spot)
     rng.shuffle(edit free)
+
+    if row == start_hold.spot.row + 1 {
+      opener = free.find_where(is_easy_opener) else panic("the row has every column")
+      free.swap(0, opener)
+    }
 
     if row > start_hold.spot.row {
       for _ in 0..holds_per_row {
