@@ -1,6 +1,7 @@
 // Match My Reach: a climbing duel between differently built bodies.
 import cli
 import ./picture
+import ./round { Builds, Round }
 import ./wall
 
 // Shows a climbing wall.
@@ -17,6 +18,7 @@ fn main() -> u8 {
   options = cli.read<Options>("match-my-reach") catch e { return cli.report(e) }
   seed = options.seed else Random.below(fresh_seed_limit)
   Console.print("MATCH MY REACH (seed {seed})")
-  Console.print(picture.draw(wall.generate(seed, 1)))
+  round = Round(wall.generate(seed, 1), Builds { human: :tall, computer: :springy }, :human)
+  Console.print(picture.draw(round, round.options()))
   0
 }

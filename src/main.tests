@@ -7,7 +7,7 @@ test "the seed chooses the wall" with scenarios {
   with_program(() => {
     output = run_command("--seed 7").stdout
     expect output.starts_with("MATCH MY REACH (seed 7)\n")
-    expect output.ends_with("\n      a  b  c  d  e  f  g  h  i  j  k\n")
+    expect output.contains("\n      a  b  c  d  e  f  g  h  i  j  k\n")
     expect run_command("--seed 7").stdout == output
     expect run_command("--seed seven").exit_code == 2
   })
