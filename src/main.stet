@@ -1,10 +1,15 @@
 // Match My Reach: a climbing duel between differently built bodies.
 import cli
+import io
+import random { Rng }
+import ./body { Build }
+import ./help
 import ./picture
+import ./prompt { Quit }
 import ./round { Builds, Round }
 import ./wall
 
-// Shows a climbing wall.
+// A climbing duel. Add holds that you can reach, and hope that your rival can't.
 data Options {
   seed: Int?,  // the same seed gives the same walls
 }
@@ -14,11 +19,38 @@ Options is cli.Cli
 // A fresh seed is kept short, so that it's easy to type again.
 const fresh_seed_limit = 1_000_000
 
+fn choose_builds(edit input: io.Reader, edit rng: Rng) -> Builds {
+  claim if succeeds { result.human != result.computer }
+
+  human = prompt.ask_build(edit input, "your", Build.all, none)
+  others = Build.all.filter(build => build != human)
+  suggestion = others[rng.below(others.size)]
+  Builds { human, computer: prompt.ask_build(edit input, "your rival's", others, suggestion) }
+}
+
+fn play(seed: Int) {
+  Console.print("MATCH MY REACH (seed {seed})")
+  Console.print(
+    "Add holds that you can reach, and hope that your rival can't. Type help for the rules."
+  )
+  Console.print("\n{help.builds()}\n")
+
+  // Walls are numbered from 1, so they don't share this stream.
+  var input = io.stdin(), rng = random.stream(seed, 0)
+  builds = choose_builds(edit input, edit rng)
+  Console.print("You're {builds.human.name}, and your rival is {builds.computer.name}.")
+  round = Round(wall.generate(seed, 1), builds, :human)
+  Console.print(picture.draw(round, round.options()))
+}
+
 fn main() -> u8 {
   options = cli.read<Options>("match-my-reach") catch e { return cli.report(e) }
-  seed = options.seed else Random.below(fresh_seed_limit)
-  Console.print("MATCH MY REACH (seed {seed})")
-  round = Round(wall.generate(seed, 1), Builds { human: :tall, computer: :springy }, :human)
-  Console.print(picture.draw(round, round.options()))
+  play(options.seed else Random.below(fresh_seed_limit)) catch e {
+    match e {
+      Quit(_) => Console.print("You untie and go home.")
+      io.Error(reason) => return io.report(1, "match-my-reach: {reason}")
+    }
+  }
+
   0
 }

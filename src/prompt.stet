@@ -1,0 +1,37 @@
+// Asks the player for a line at a time.
+import io
+import ./body { Build }
+import ./help
+
+// The player typed "quit", or their input ended.
+pub data Quit {}
+
+// Returns the answer, trimmed and in lower case. What may be typed at any prompt is dealt with
+// here.
+pub fn ask(edit input: io.Reader, question: Str) -> Text {
+  loop {
+    Console.print(question)
+    line = input.read_line() else fail Quit {}
+    answer = line.utf8_lossy().trim().lower_ascii()
+    match answer {
+      "quit" => fail Quit {}
+      "help" | "?" => Console.print("\n{help.rules()}\n")
+      "builds" => Console.print("\n{help.builds()}\n")
+      else => return answer
+    }
+  }
+}
+
+// An empty answer chooses the default, if there is one.
+pub fn ask_build(edit input: io.Reader, whose: Str, choices: [Build], default: Build?) -> Build {
+  claim if succeeds { choices.has(result) or default == result }
+
+  names = choices.map(build => build.name).join(", ")
+  hint = default.map(build => " Or press Enter for {build.name}.") else ""
+  loop {
+    answer = ask(edit input, "Choose {whose} build: {names}.{hint}")
+    if answer.is_empty() and default is some(build) { return build }
+    if choices.first_where(build => build.name == answer) is some(build) { return build }
+    Console.print("That isn't one of the choices.")
+  }
+}
