@@ -1,4 +1,3 @@
-import ./body { Build }
 import ./fixtures { at, hold, wall_of }
 import ./round { Builds, Player }
 import ./wall { Hold, Spot, generate }

@@ -3,18 +3,19 @@ import cli
 import io
 import random { Rng }
 import ./body { Build }
+import ./computer { Level }
+import ./duel
 import ./help
-import ./picture
 import ./prompt { Quit }
-import ./round { Builds, Round }
-import ./wall
+import ./round { Builds }
 
 // A climbing duel. Add holds that you can reach, and hope that your rival can't.
 data Options {
-  seed: Int?,  // the same seed gives the same walls
+  seed: Int?,              // the same seed gives the same walls
+  level: Level = :normal,  // how hard the computer thinks
 }
 
-Options is cli.Cli
+Options is cli.Cli { level as "--level" }
 
 // A fresh seed is kept short, so that it's easy to type again.
 const fresh_seed_limit = 1_000_000
@@ -28,7 +29,7 @@ fn choose_builds(edit input: io.Reader, edit rng: Rng) -> Builds {
   Builds { human, computer: prompt.ask_build(edit input, "your rival's", others, suggestion) }
 }
 
-fn play(seed: Int) {
+fn play(seed: Int, level: Level) {
   Console.print("MATCH MY REACH (seed {seed})")
   Console.print(
     "Add holds that you can reach, and hope that your rival can't. Type help for the rules."
@@ -38,14 +39,15 @@ fn play(seed: Int) {
   // Walls are numbered from 1, so they don't share this stream.
   var input = io.stdin(), rng = random.stream(seed, 0)
   builds = choose_builds(edit input, edit rng)
-  Console.print("You're {builds.human.name}, and your rival is {builds.computer.name}.")
-  round = Round(wall.generate(seed, 1), builds, :human)
-  Console.print(picture.draw(round, round.options()))
+  Console.print(
+    "You're {builds.human.name}, and your rival is {builds.computer.name}. The first to {duel.walls_to_win} walls wins."
+  )
+  duel.play(edit input, seed, builds, level, edit rng)
 }
 
 fn main() -> u8 {
   options = cli.read<Options>("match-my-reach") catch e { return cli.report(e) }
-  play(options.seed else Random.below(fresh_seed_limit)) catch e {
+  play(options.seed else Random.below(fresh_seed_limit), options.level) catch e {
     match e {
       Quit(_) => Console.print("You untie and go home.")
       io.Error(reason) => return io.report(1, "match-my-reach: {reason}")

@@ -25,7 +25,7 @@ test "a player chooses two different builds, and is asked again after a mistake"
     output = transcript("--seed 7", "\nshort\n  Bendy \r\nbendy\nstrong\n")
     expect output.count("That isn't one of the choices.") == 3
     expect output.contains("Choose your rival's build: tall, springy, strong. Or press Enter for ")
-    expect output.contains("You're bendy, and your rival is strong.")
+    expect output.contains("You're bendy, and your rival is strong. ")
   })
 }
 
@@ -38,5 +38,51 @@ test "help, builds and quit work at a prompt, and the end of input quits" with s
     ) == 2
     expect output.ends_with("bendy.\nYou untie and go home.\n")
     expect transcript("", "").ends_with("bendy.\nYou untie and go home.\n")
+  })
+}
+
+test "a hold that can't be set is explained, and costs no turn" with scenarios {
+  with_program(() => {
+    output = transcript("--seed 7", "bendy\ntall\na1\nf6\nd20\nc20\nzz\nwall\nG8\n")
+    expect output.contains("There's no hand hold at a1.\n")
+    expect output.contains("The new hold has to be higher than f6.\n")
+    expect output.contains("c20 is 358 cm from f6, and the limit is 125.\n")
+    expect output.contains("Type a hold's name, such as e7. Or: wall, builds, help, quit.\n")
+    expect output.count("  6 |       .     . [U]               |\n") >= 2
+    expect output.contains("You (bendy) set g8 (jug), and climb it:\n")
+  })
+}
+
+test "a hold that the player can't climb doesn't count" with scenarios {
+  with_program(() => {
+    expect transcript("--seed 13", "bendy\ntall\ni10\n").ends_with("""
+      You (bendy) try i10:
+        [ 9] start
+        [ 9] right foot to g3, left foot off
+        Stuck with both hands on f6: i10 is out of reach.
+        It's 183 cm from the right foot, with a reach of 180.
+        It's a swing of 125 cm, with a limit of 100.
+      You can't climb it, so it doesn't count.
+      Which hold do you set?
+      You untie and go home.
+
+      """)
+  })
+}
+
+test "whoever gets stuck loses the wall, and sets first on the next" with scenarios {
+  with_program(() => {
+    output = transcript("--seed 7", "tall\nspringy\ng9\ne14\n\n")
+    (first, some(second)) = output.cut_text("======== Wall 2 ========\n") else panic("no wall 2")
+    expect first.contains("Your rival (springy) sets e18 (crimp), and climbs it:\n")
+    expect first.contains("  Stuck with both hands on g13: too tired.\n")
+    expect first.ends_with("""
+      You can't match e18. Your rival takes the wall.
+      Score: you 0, rival 1.
+      Press Enter for wall 2.
+
+
+      """)
+    expect second.contains("Which hold do you set?") and not second.contains("Your rival")
   })
 }

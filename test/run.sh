@@ -1,8 +1,23 @@
 #!/bin/sh
-# Runs the built program, $PROGRAM, in an empty folder.
+# Plays whole duels against the built program, $PROGRAM. It runs in an empty folder.
 set -eu
 
-printf 'tall\n\n' | "$PROGRAM" --seed 7 > first
-printf 'tall\n\n' | "$PROGRAM" --seed 7 > second
-cmp first second
-grep -q 'seed 7' first
+# This player names every spot from the bottom up, again and again. Creeping up the wall makes for
+# the longest routes, and so the largest searches.
+awk 'BEGIN {
+  print "bendy"; print "tall"
+  for (pass = 0; pass < 6; pass++)
+    for (row = 7; row <= 20; row++)
+      for (column = 1; column <= 11; column++) print substr("abcdefghijk", column, 1) row
+}' > answers
+
+for level in easy normal hard; do
+  "$PROGRAM" --seed 7 --level "$level" < answers > first
+  "$PROGRAM" --seed 7 --level "$level" < answers > second
+  cmp first second
+  tail -n 1 first | grep -q 'wins\{0,1\} the duel'
+done
+
+# A huge line and bytes that aren't text are just wrong answers.
+{ head -c 10000000 /dev/zero | tr '\0' 'x'; printf '\n\377\376\n'; } | "$PROGRAM" > out
+test "$(grep -c "isn't one of the choices" out)" = 2

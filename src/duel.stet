@@ -1,0 +1,123 @@
+// Plays the duel at the terminal, a wall at a time.
+import io
+import random { Rng }
+import ./computer { Level }
+import ./picture
+import ./prompt
+import ./round { Builds, Player, Refusal, Round, Turn, max_gap_cm }
+import ./search { Attempt }
+import ./story
+import ./wall { Spot, parse_spot, row_count }
+
+pub const walls_to_win = 3
+
+// How a round ended. Whoever would have set next has lost it.
+type Ending = stuck | no_hold_to_set
+
+pub fn play(edit input: io.Reader, seed: Int, builds: Builds, level: Level, edit rng: Rng) {
+  var winners = List<Player>(), first_setter = Player.human
+  while Player.all.all(player => wins(winners, player) < walls_to_win) {
+    number = winners.size + 1
+    if number > 1 { _ = prompt.ask(edit input, "Press Enter for wall {number}.") }
+    Console.print("\n======== Wall {number} ========")
+
+    var round = Round(wall.generate(seed, number), builds, first_setter)
+    ending = play_round(edit input, edit round, level, edit rng)
+    winners.push(round.setter.other())
+    first_setter = round.setter
+
+    Console.print("\n{picture.draw(round, [])}\n\n{verdict(round, ending)}")
+    Console.print("Score: you {wins(winners, :human)}, rival {wins(winners, :computer)}.")
+  }
+
+  has_won = wins(winners, :human) == walls_to_win
+  Console.print(if has_won { "You win the duel!" } else { "Your rival wins the duel." })
+}
+
+fn wins(winners: [Player], player: Player) -> Int { winners.count(winner => winner == player) }
+
+fn play_round(edit input: io.Reader, edit round: Round, level: Level, edit rng: Rng) -> Ending {
+  loop {
+    played = match round.setter {
+      :human => human_turn(edit input, edit round)
+      :computer => computer_turn(edit round, level, edit rng)
+    }
+
+    turn = played else return :no_hold_to_set
+    show_turn(round.builds, turn)
+    if turn.answer is not :finished(_) { return :stuck }
+  }
+}
+
+fn human_turn(edit input: io.Reader, edit round: Round) -> Turn? {
+  options = round.options()
+  example = (try options.first()).hold().spot.name()
+  view = "\n{picture.draw(round, options)}\n"
+  Console.print(view)
+
+  loop {
+    answer = prompt.ask(edit input, "Which hold do you set?")
+    if answer == "wall" {
+      Console.print(view)
+    } else if parse_spot(answer) is some(spot) {
+      return round.set(spot) catch Refusal(refusal) {
+        show_refusal(round, spot, refusal)
+        continue
+      }
+    } else {
+      Console.print("Type a hold's name, such as {example}. Or: wall, builds, help, quit.")
+    }
+  }
+}
+
+fn computer_turn(edit round: Round, level: Level, edit rng: Rng) -> Turn? {
+  choice = try computer.choose(round, level, edit rng)
+  round.set(choice.hold().spot) catch Refusal(_) { panic("the computer has just climbed this") }
+}
+
+fn show_turn(builds: Builds, turn: Turn) {
+  hold = turn.challenge.hold().name()
+  you = "You ({builds.human.name})"
+  rival = "Your rival ({builds.computer.name})"
+  (challenge, answer) = match turn.challenge.setter {
+    :human => ("{you} set {hold}, and climb it:", "{rival} tries to match it:")
+    :computer => ("{rival} sets {hold}, and climbs it:", "{you} try to match it:")
+  }
+
+  show_attempt("\n{challenge}", :finished(turn.challenge.climb))
+  show_attempt(answer, turn.answer)
+}
+
+fn show_attempt(heading: Str, attempt: Attempt) {
+  Console.print(heading)
+  for line in story.tell(attempt) { Console.print(line) }
+}
+
+fn show_refusal(round: Round, spot: Spot, refusal: Refusal) {
+  name = spot.name()
+  last = round.route.target().spot
+  match refusal {
+    :no_hold => Console.print("There's no hand hold at {name}.")
+    :not_higher => Console.print("The new hold has to be higher than {last.name()}.")
+    :too_far => Console.print(
+      "{name} is {spot.cm_to(last)} cm from {last.name()}, and the limit is {max_gap_cm}."
+    )
+    :not_climbed(attempt) => {
+      show_attempt("You ({round.builds.human.name}) try {name}:", attempt)
+      Console.print("You can't climb it, so it doesn't count.")
+    }
+  }
+}
+
+fn verdict(round: Round, ending: Ending) -> Text {
+  last = round.route.target().spot
+  is_at_top = last.row == row_count
+  match (round.setter, ending) {
+    (:human, :stuck) => "You can't match {last.name()}. Your rival takes the wall."
+    (:computer, :stuck) => "Your rival can't match {last.name()}. You take the wall!"
+    (:human, :no_hold_to_set) if is_at_top => "Your rival topped out first, and takes the wall."
+    (:computer, :no_hold_to_set) if is_at_top => "You topped out first, and take the wall!"
+    (:human, :no_hold_to_set) => "You can't climb to any new hold. Your rival takes the wall."
+    (:computer, :no_hold_to_set) => "Your rival can't climb to any new hold. You take the wall!"
+  }
+}
