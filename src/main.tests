@@ -1,5 +1,7 @@
 // These tests run the real main on a simulated machine.
 import server/scenarios { run_command }
+import ./referee
+import ./wall { Spot }
 
 fn with_program(scene: fn()) { scenarios.run(main, autostart: false, scene) }
 
@@ -84,5 +86,38 @@ test "whoever gets stuck loses the wall, and sets first on the next" with scenar
 
       """)
     expect second.contains("Which hold do you set?") and not second.contains("Your rival")
+  })
+}
+
+// A player who names every spot above the start, in a new order each time, until the duel is over.
+fn blind_answers(seed: Int) -> Text {
+  var rng = random.new(seed), names = List<Text>(), answers = ""
+  for row in 7..=20 {
+    for column in 0..11 { names.push(Spot { column, row }.name()) }
+  }
+
+  // There are five walls at most, and each has room for seven of the player's holds.
+  for _ in 0..5 * 8 {
+    rng.shuffle(edit names)
+    answers.add("{names.join("\n")}\n")
+  }
+
+  answers
+}
+
+test "a referee agrees with every sequence and every fall in a whole duel" with scenarios {
+  build = each(Build.all)
+  level = each(Level.all)
+  seed = 3 * Int(build) + Int(level)
+  with_program(() => {
+    output =
+      transcript("--seed {seed} --level {level.name}", "{build.name}\n\n{blind_answers(seed)}")
+    expect referee.check_duel(seed, output) >= 6
+
+    won = output.count("the wall!\n")
+    lost = output.count("takes the wall.\n")
+    expect max(won, lost) == 3 and min(won, lost) < 3
+    ending = if won == 3 { "You win the duel!" } else { "Your rival wins the duel." }
+    expect output.ends_with("Score: you {won}, rival {lost}.\n{ending}\n")
   })
 }

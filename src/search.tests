@@ -1,6 +1,6 @@
 import random
-import ./body { grip_effort, swing_effort }
 import ./fixtures { at, hold, route_of }
+import ./model
 import ./wall { Grip, Hold, Spot }
 
 fn moves_of(build: Build, route: Route) -> List<Move>? {
@@ -45,79 +45,6 @@ test "a climber who can't reach gets as close as they can" {
   expect climb.pose().has_hand_on(at("f8"))
 }
 
-// The model below is written from README.md's rules, and calls none of the code that applies them.
-// A body is its left hand, right hand, left foot and right foot.
-type Limbs = List<Spot?>
-
-fn model_cm(a: Spot, b: Spot) -> F64 {
-  25.0 * F64((a.column - b.column).pow(2) + (a.row - b.row).pow(2)).sqrt()
-}
-
-fn model_fits(build: Build, limbs: Limbs) -> Bool {
-  for i in 0..4 {
-    for j in i + 1..4 {
-      a = limbs[i] else continue
-      b = limbs[j] else continue
-      fits = match (i, j) {
-        (0, 1) => model_cm(a, b) <= F64(build.span) and a.column <= b.column + 1
-        (2, 3) => model_cm(a, b) <= F64(build.stride) and a.column <= b.column
-        else => model_cm(a, b) <= F64(build.reach) and 25 * (a.row - b.row) >= build.tuck
-      }
-
-      if not fits { return false }
-    }
-  }
-
-  true
-}
-
-fn model_next(build: Build, route: Route, limbs: Limbs) -> List<(Limbs, Int)> {
-  var next = List<(Limbs, Int)>()
-  feet_on = limbs[2..].count(foot => foot is not none)
-  for hold in route.holds {
-    grip = Int(grip_effort(build, hold.grip))
-    spot = some(hold.spot)
-    if feet_on > 0 {
-      next.push(([spot, limbs[1], limbs[2], limbs[3]], grip + 2 - feet_on))
-      next.push(([limbs[0], spot, limbs[2], limbs[3]], grip + 2 - feet_on))
-    }
-
-    is_near =
-      limbs[..2].all(hand => hand is some(from) and model_cm(from, hold.spot) <= F64(build.swing))
-    if is_near and hold.grip != :crimp {
-      next.push(([spot, spot, none, none], grip + swing_effort(build)))
-    }
-  }
-
-  var places = (route.chips + route.holds.map(hold => hold.spot)).map(spot => some(spot))
-  places.push(none)
-  for place in places {
-    next.push(([limbs[0], limbs[1], place, limbs[3]], 0))
-    next.push(([limbs[0], limbs[1], limbs[2], place], 0))
-  }
-
-  next.filter(((after, _)) => model_fits(build, after))
-}
-
-// Lowers the effort of each position until nothing changes, and returns the finish's.
-fn model_least_effort(build: Build, route: Route) -> Int? {
-  start: Limbs = [some(at("f6")), some(at("f6")), some(at("e1")), some(at("g1"))]
-  var least = Map<Limbs, Int>(), changed = Deque<Limbs>()
-  least[start] = 0
-  changed.push_back(start)
-  while changed.pop_front() is some(limbs) {
-    so_far = least.get(limbs) else panic("it was recorded when it was queued")
-    for (after, effort) in model_next(build, route, limbs) {
-      if least.get(after) is some(known) and known <= so_far + effort { continue }
-      least[after] = so_far + effort
-      changed.push_back(after)
-    }
-  }
-
-  target = some(route.target().spot)
-  least.filter_map((limbs, effort) => if limbs[..2].has(target) { effort } else { none }).min()
-}
-
 // Builds a route whose holds are about a move apart, so that each kind of outcome is common.
 fn drawn_route(seed: Int) -> Route {
   var rng = random.new(seed), route = route_of([])
@@ -149,7 +76,7 @@ fn least_effort(build: Build, route: Route) -> Int? {
 
 test "the search finds the least effort that a plain model does" (build: Build, seed: Int) {
   route = drawn_route(seed)
-  least = model_least_effort(build, route)
+  least = model.least_effort(build, route)
   expect least_effort(build, route) == least
   expect (attempt(build, route) is :finished(_))
     == (least is some(effort) and effort <= build.stamina)

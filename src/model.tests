@@ -1,0 +1,80 @@
+// A slow, plain model of climbing. It's written from README.md's rules, and shares only the builds'
+// numbers with the code that applies them.
+import ./body { Build, grip_effort, swing_effort }
+import ./fixtures { at }
+import ./route { Route }
+import ./wall { Spot }
+
+// A body is its left hand, right hand, left foot and right foot.
+pub type Limbs = List<Spot?>
+
+pub const start: Limbs = [some(at("f6")), some(at("f6")), some(at("e1")), some(at("g1"))]
+
+fn cm_between(a: Spot, b: Spot) -> F64 {
+  25.0 * F64((a.column - b.column).pow(2) + (a.row - b.row).pow(2)).sqrt()
+}
+
+fn is_possible(build: Build, limbs: Limbs) -> Bool {
+  for i in 0..4 {
+    for j in i + 1..4 {
+      a = limbs[i] else continue
+      b = limbs[j] else continue
+      fits = match (i, j) {
+        (0, 1) => cm_between(a, b) <= F64(build.span) and a.column <= b.column + 1
+        (2, 3) => cm_between(a, b) <= F64(build.stride) and a.column <= b.column
+        else => cm_between(a, b) <= F64(build.reach) and 25 * (a.row - b.row) >= build.tuck
+      }
+
+      if not fits { return false }
+    }
+  }
+
+  true
+}
+
+// Lists the positions that are one move away, with the stamina that each takes.
+pub fn next_positions(build: Build, route: Route, limbs: Limbs) -> List<(Limbs, Int)> {
+  var next = List<(Limbs, Int)>()
+  feet_on = limbs[2..].count(foot => foot is not none)
+  for hold in route.holds {
+    grip = Int(grip_effort(build, hold.grip))
+    spot = some(hold.spot)
+    if feet_on > 0 {
+      next.push(([spot, limbs[1], limbs[2], limbs[3]], grip + 2 - feet_on))
+      next.push(([limbs[0], spot, limbs[2], limbs[3]], grip + 2 - feet_on))
+    }
+
+    is_near =
+      limbs[..2].all(hand => hand is some(from) and cm_between(from, hold.spot) <= F64(build.swing))
+    if is_near and hold.grip != :crimp {
+      next.push(([spot, spot, none, none], grip + swing_effort(build)))
+    }
+  }
+
+  var places = (route.chips + route.holds.map(hold => hold.spot)).map(spot => some(spot))
+  places.push(none)
+  for place in places {
+    next.push(([limbs[0], limbs[1], place, limbs[3]], 0))
+    next.push(([limbs[0], limbs[1], limbs[2], place], 0))
+  }
+
+  next.filter(((after, _)) => is_possible(build, after))
+}
+
+// Lowers the effort of each position until nothing changes, and returns the finish's.
+pub fn least_effort(build: Build, route: Route) -> Int? {
+  var least = Map<Limbs, Int>(), changed = Deque<Limbs>()
+  least[start] = 0
+  changed.push_back(start)
+  while changed.pop_front() is some(limbs) {
+    so_far = least.get(limbs) else panic("it was recorded when it was queued")
+    for (after, effort) in next_positions(build, route, limbs) {
+      if least.get(after) is some(known) and known <= so_far + effort { continue }
+      least[after] = so_far + effort
+      changed.push_back(after)
+    }
+  }
+
+  target = some(route.target().spot)
+  least.filter_map((limbs, effort) => if limbs[..2].has(target) { effort } else { none }).min()
+}
