@@ -43,7 +43,13 @@ pub fn Climb.stamina(self) -> Int {
 }
 
 // Says whether it ends with a hand on the route's newest hold.
-pub fn Climb.is_finished(self) -> Bool { @pose().has_hand_on(@route.target().spot) }
+pub fn Climb.is_finished(self) -> Bool {
+  spec end = pose_before(@steps, @steps.size)
+  spec newest = @route.holds[@route.holds.size - 1].spot
+  claim result == (end.left_hand == newest or end.right_hand == newest)
+
+  @pose().has_hand_on(@route.target().spot)
+}
 
 // Adds the move, or returns false if the climber can't make it.
 pub fn Climb.make(edit self, move: Move) -> Bool {

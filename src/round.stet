@@ -101,9 +101,8 @@ pub fn Round.set(edit self, spot: Spot) -> Turn {
       and @builds == old @builds
   }
 
-  claim if succeeds and result.answer is :finished(climb) {
-    climb.build == @builds.of(@setter) and climb.route == @route and climb.is_finished()
-  }
+  claim if succeeds { result.answer.is_by(@builds.of(@setter), @route) }
+  claim if succeeds and result.answer is :finished(climb) { climb.is_finished() }
 
   challenge = @try_out(spot)
   @route = challenge.climb.route

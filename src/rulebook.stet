@@ -43,13 +43,19 @@ spec fn feet_on(pose: Pose) -> Int {
   one_if(pose.left_foot is not none) + one_if(pose.right_foot is not none)
 }
 
-// The move puts the limbs where it says, on something that's on, and the build can start it.
+// The move moves just the limbs that it names, to something that's on, and the build can start it.
 pub spec fn is_move(build: Build, route: Route, before: Pose, move: Move, after: Pose) -> Bool {
   match move {
     :hand(side, hold) => route.holds.has(hold)
       and feet_on(before) >= 1
-      and (if side is :left { after.left_hand } else { after.right_hand }) == hold.spot
-    :foot(side, place) => (if side is :left { after.left_foot } else { after.right_foot }) == place
+      and after.left_hand == (if side is :left { hold.spot } else { before.left_hand })
+      and after.right_hand == (if side is :right { hold.spot } else { before.right_hand })
+      and after.left_foot == before.left_foot
+      and after.right_foot == before.right_foot
+    :foot(side, place) => after.left_hand == before.left_hand
+      and after.right_hand == before.right_hand
+      and after.left_foot == (if side is :left { place } else { before.left_foot })
+      and after.right_foot == (if side is :right { place } else { before.right_foot })
       and if place is some(spot) {
         route.chips.has(spot) or any hold in route.holds { hold.spot == spot }
       }

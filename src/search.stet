@@ -11,6 +11,14 @@ pub type Attempt =
   // There's no way at any cost. The climb goes as close as the climber's stamina allows.
   | out_of_reach(Climb)
 
+// However it ends, its moves are this build's, on this route.
+pub spec fn Attempt.is_by(self, build: Build, route: Route) -> Bool {
+  match self {
+    :finished(climb) | :too_tired(climb, _, _) | :out_of_reach(climb) =>
+      climb.build == build and climb.route == route
+  }
+}
+
 // A way of getting to a pose: its total effort, and the last of its moves.
 data Visit { pose: Pose, effort: Int, move_count: Int, link: Link? }
 data Link { previous: Size, move: Move }
@@ -19,9 +27,8 @@ data Link { previous: Size, move: Move }
 data Exploration { visits: List<Visit>, is_finished: Bool }
 
 pub fn attempt(build: Build, route: Route) -> Attempt {
-  claim if result is :finished(climb) {
-    climb.build == build and climb.route == route and climb.is_finished()
-  }
+  claim result.is_by(build, route)
+  claim if result is :finished(climb) { climb.is_finished() }
 
   found = explore(build, route)
   end = if found.is_finished {
