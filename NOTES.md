@@ -13,3 +13,13 @@ SPEC.md is a short brief, so these are decided here until the owner says otherwi
 4. The computer never sets a hold that it can't reach.
 5. Nobody is called stuck when there's a way up.
 6. The same seed and the same answers give the same duel.
+
+## Other rules that a player would notice
+- The two climbers can't have the same build. The seed suggests the rival's, which Enter accepts.
+- The player sets first on wall 1. After that, the last wall's loser does.
+- Every wall has a first hold that any build can climb to.
+- Nothing is higher than the top row, so whoever sets a hold there wins the wall, even if it's matched.
+- A mistyped, misplaced or unclimbable hold is explained, and costs no turn.
+- A printed sequence is the least tiring, and of those the shortest. A climber who's too tired is shown on that sequence, up to the move that fails. One who can't reach is shown as close as their stamina gets them.
+- The computer weighs one random option on easy, two on normal and all of them on hard. It prefers a hold that stumps the player, and then the one that leaves it furthest ahead on stamina. It doesn't look further ahead.
+- Answers ignore case and the spaces around them. `quit` or the end of input exits with 0, input that can't be read with 1, and a wrong option with 2.
