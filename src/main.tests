@@ -43,6 +43,28 @@ test "help, builds and quit work at a prompt, and the end of input quits" with s
   })
 }
 
+const readme: Str = embed "../README.md"
+
+test "the builds are printed with README.md's numbers" with scenarios {
+  name = each("build", "tall", "springy", "strong", "bendy")
+  rows =
+    readme.lines().map(line => line.lower_ascii()).filter(line => line.starts_with("| {name} "))
+  expect rows.size == 1
+  cells = rows[0].replace("|", " ")
+  with_program(() => {
+    expect transcript("", "").lines().any(line => line.words().list() == cells.words().list())
+  })
+}
+
+test "README.md's sample is what the program prints" with scenarios {
+  sample = readme.split_text("\n\n").first_where(block => block.starts_with("    Your rival"))
+    else panic("README.md has no sample")
+  with_program(() => {
+    output = transcript("--seed 7", "tall\nspringy\ng9\ne14\n")
+    expect output.contains(sample.lines().map(line => line[4..]).join("\n"))
+  })
+}
+
 test "a hold that can't be set is explained, and costs no turn" with scenarios {
   with_program(() => {
     output = transcript("--seed 7", "bendy\ntall\na1\nf6\nd20\nc20\nzz\nwall\nG8\n")

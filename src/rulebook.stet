@@ -1,8 +1,38 @@
 // The rules of climbing as README.md words them, for claims to use. They're kept apart from the
 // code that applies them, so that one slip can't change both.
-import ./body { Build, Move, Pose, grip_effort, swing_effort }
+import ./body { Build, Move, Pose, grip_effort, start_pose, swing_effort }
 import ./route { Route }
 import ./wall { Spot }
+
+// A build's row of README.md's table.
+spec fn numbers(build: Build) -> [u8] {
+  [
+    build.span,
+    build.reach,
+    build.stride,
+    build.tuck,
+    build.swing,
+    build.stamina,
+    grip_effort(build, :jug),
+    grip_effort(build, :sloper),
+    grip_effort(build, :crimp),
+    swing_effort(build),
+  ]
+}
+
+// The rules below read the builds' numbers and the start from the code, so they're pinned here.
+claim numbers(:tall) == [200, 230, 150, 100, 100, 10, 1, 2, 3, 4]
+claim numbers(:springy) == [175, 200, 135, 75, 150, 10, 1, 2, 3, 2]
+claim numbers(:strong) == [160, 190, 125, 75, 125, 10, 1, 2, 1, 4]
+claim numbers(:bendy) == [160, 180, 175, 50, 100, 9, 1, 1, 4, 5]
+
+// Both hands start on f6, and the feet on e1 and g1.
+claim start_pose == Pose {
+  left_hand: Spot { column: 5, row: 6 },
+  right_hand: Spot { column: 5, row: 6 },
+  left_foot: Spot { column: 4, row: 1 },
+  right_foot: Spot { column: 6, row: 1 },
+}
 
 spec fn is_near(a: Spot, b: Spot, limit_cm: Int) -> Bool {
   across = 25 * (a.column - b.column)
