@@ -55,6 +55,9 @@ pub fn Climb.is_finished(self) -> Bool {
 pub fn Climb.make(edit self, move: Move) -> Bool {
   claim @build == old @build and @route == old @route
   claim result or @steps == old @steps
+  claim if result {
+    @steps.last() is some(step) and step.move == move and @steps == old @steps + [step]
+  }
 
   // No move that the rules allow is refused.
   claim result

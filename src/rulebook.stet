@@ -100,9 +100,70 @@ pub spec fn is_move(build: Build, route: Route, before: Pose, move: Move, after:
 }
 
 pub spec fn price(build: Build, before: Pose, move: Move) -> Int {
+  opaque
+
+  claim result >= 0
+
   match move {
     :hand(_, hold) => grip_effort(build, hold.grip) + one_if(feet_on(before) < 2)
     :foot(_, _) => 0
     :swing(hold) => grip_effort(build, hold.grip) + swing_effort(build)
+  }
+}
+
+// A move has only one pose that it can end in, so what follows may use the code's.
+claim every build: Build, route: Route, before: Pose, move: Move, after: Pose {
+  if is_move(build, route, before, move, after) { after == before.after(move) }
+}
+
+// Where these moves from the start leave a climber.
+pub spec fn end_of(moves: [Move]) -> Pose {
+  last = moves.last() else return start_pose
+  end_of(moves[..moves.size - 1]).after(last)
+}
+
+pub spec fn total_price(build: Build, moves: [Move]) -> Int {
+  claim result >= 0
+
+  last = moves.last() else return 0
+  earlier = moves[..moves.size - 1]
+  total_price(build, earlier) + price(build, end_of(earlier), last)
+}
+
+pub spec fn is_allowed(build: Build, route: Route, before: Pose, move: Move) -> Bool {
+  opaque
+  is_move(build, route, before, move, before.after(move)) and fits(build, before.after(move))
+}
+
+// The build could make these moves from the start, given enough stamina.
+pub spec fn is_sequence(build: Build, route: Route, moves: [Move]) -> Bool {
+  last = moves.last() else return true
+  earlier = moves[..moves.size - 1]
+  is_sequence(build, route, earlier) and is_allowed(build, route, end_of(earlier), last)
+}
+
+pub spec fn is_finish(route: Route, pose: Pose) -> Bool {
+  newest = route.holds[route.holds.size - 1].spot
+  pose.left_hand == newest or pose.right_hand == newest
+}
+
+// The moves would take the build to the route's newest hold, given enough stamina.
+pub spec fn is_way_up(build: Build, route: Route, moves: [Move]) -> Bool {
+  is_sequence(build, route, moves) and is_finish(route, end_of(moves))
+}
+
+// There's a way up that the build has the stamina for.
+pub spec fn can_climb(build: Build, route: Route) -> Bool {
+  opaque
+  any way: List<Move> {
+    is_way_up(build, route, way) and total_price(build, way) <= build.stamina
+  }
+}
+
+// These are the first moves of a way up that takes this much stamina in all.
+pub spec fn begins_a_way_up(build: Build, route: Route, moves: [Move], total: Int) -> Bool {
+  opaque
+  any way: List<Move> {
+    is_way_up(build, route, way) and total_price(build, way) == total and moves.is_prefix_of(way)
   }
 }

@@ -1,8 +1,14 @@
 // Searches hand and foot positions for the least tiring way to a route's newest hold.
+part proofs/search
+
 import ./body { Build, Move, Pose, Side, start_pose }
 import ./climb { Climb }
 import ./gap
 import ./route { Route }
+import ./rulebook {
+  begins_a_way_up, can_climb, end_of, is_allowed, is_finish, is_sequence, is_way_up, price,
+  total_price,
+}
 
 pub type Attempt =
   | finished(Climb)
@@ -19,6 +25,21 @@ pub spec fn Attempt.is_by(self, build: Build, route: Route) -> Bool {
   }
 }
 
+// No way up, of any length, would have done better.
+pub spec fn Attempt.is_best(self, build: Build, route: Route) -> Bool {
+  every way: List<Move> {
+    if is_way_up(build, route, way) {
+      match self {
+        :finished(climb) => climb.stamina() > build.stamina - total_price(build, way)
+          or (climb.stamina() == build.stamina - total_price(build, way)
+            and climb.steps.size <= way.size)
+        :too_tired(_, _, needed) => build.stamina < needed <= total_price(build, way)
+        :out_of_reach(_) => false
+      }
+    }
+  }
+}
+
 // A way of getting to a pose: its total effort, and the last of its moves.
 data Visit { pose: Pose, effort: Int, move_count: Int, link: Link? }
 data Link { previous: Size, move: Move }
@@ -30,6 +51,16 @@ pub fn attempt(build: Build, route: Route) -> Attempt {
   claim result.is_by(build, route)
   claim if result is :finished(climb) { climb.is_finished() }
 
+  // Nobody is called stuck when there's a way up.
+  claim (result is :finished(_)) == can_climb(build, route)
+  claim result.is_best(build, route)
+
+  // A climber who's too tired stops on a real way up, at the first move that they can't pay for.
+  claim if result is :too_tired(climb, next, needed) {
+    price(build, climb.pose(), next) > climb.stamina()
+      and begins_a_way_up(build, route, climb.steps.map(step => step.move) + [next], needed)
+  }
+
   found = explore(build, route)
   end = if found.is_finished {
     found.visits[found.visits.size - 1]
@@ -37,47 +68,131 @@ pub fn attempt(build: Build, route: Route) -> Attempt {
     found.closest(build, route)
   }
 
+  moves = found.moves_to(end)
+  proof trail_is_a_sequence(build, route, found.visits, end)
+
   var climb = Climb(build, route)
-  for move in found.moves_to(end) {
+  for index, move in moves {
+    invariant climb.build == build and climb.route == route
+    invariant climb.steps.map(step => step.move) == moves[..index]
+    invariant climb.pose() == end_of(moves[..index])
+    invariant climb.stamina() == build.stamina - total_price(build, moves[..index])
+
+    proof prefix_is_a_sequence(build, route, moves, index + 1)
+    prove is_allowed(build, route, climb.pose(), move)
+    prove total_price(build, moves[..index]) + price(build, climb.pose(), move) <= end.effort
     if climb.make(move) { continue }
+
+    prove end.effort > build.stamina  // So the panic below is never reached.
     if end.effort <= build.stamina { panic("the search made a move that the rules refuse") }
+    proof prefix_begins_a_way_up(build, route, moves, index + 1)
+    prove climb.steps.map(step => step.move) + [move] == moves[..index + 1]
     return :too_tired(climb, move, end.effort)
   }
 
+  proof a_way_is_enough(build, route, moves)
   if climb.is_finished() { :finished(climb) } else { :out_of_reach(climb) }
 }
 
 // This is Dijkstra's search. It ignores the limit on stamina, so that a climber who's too tired can
 // be told from one who can't reach.
 fn explore(build: Build, route: Route) -> Exploration {
+  claim are_linked(build, route, result.visits, result.visits)
+  claim if result.is_finished {
+    result.visits.last() is some(end) and is_finish(route, end.pose)
+  }
+
+  claim every way: List<Move> {
+    if is_way_up(build, route, way) {
+      result.is_finished and is_no_harder(result.visits.last(), total_price(build, way), way.size)
+    }
+  }
+
   moves = every_move(route)
   target = route.target().spot
-  var visits = List<Visit>(), best = Map<Pose, (Int, Int)>(), waiting = Heap<Visit>()
-  start = Visit { pose: start_pose, effort: 0, move_count: 0, link: none }
-  best[start.pose] = start.rank()
-  waiting.push(start, is_easier)
+  var visits = List<Visit>(), frontier = Frontier {}
+  frontier.offer(Visit { pose: start_pose, effort: 0, move_count: 0, link: none })
 
-  while waiting.pop(is_easier) is some(visit) {
-    if best.get(visit.pose) != visit.rank() { continue }  // An easier way has turned up since.
+  while frontier.take_easiest() is some(visit) {
+    invariant are_linked(build, route, visits, visits)
+    invariant are_linked(build, route, visits, frontier.waiting.items())
+    invariant frontier.has_reached(start_pose, 0, 0)
+    invariant frontier.is_explored_except(none, build, route)
+
+    proof links_are_kept(build, route, visits, visit)
     visits.push(visit)
-    if visit.pose.has_hand_on(target) { return Exploration { visits, is_finished: true } }
+    if visit.pose.has_hand_on(target) {
+      proof no_way_is_easier(build, route, frontier, visit)
+      return Exploration { visits, is_finished: true }
+    }
 
-    for move in moves {
+    for index, move in moves {
+      invariant are_linked(build, route, visits, frontier.waiting.items())
+      invariant frontier.has_reached(start_pose, 0, 0)
+      invariant frontier.is_explored_except(visit, build, route)
+      invariant every tried in moves[..index] {
+        frontier.has_tried(build, route, visit.pose, visit.rank(), tried)
+      }
+
+      proof body_keeps_the_rules(build, route, visit.pose, move)
       if not build.can_make(visit.pose, move) { continue }
-      next = Visit {
+      frontier.offer(Visit {
         pose: visit.pose.after(move),
         effort: visit.effort + build.effort(visit.pose, move),
         move_count: visit.move_count + 1,
         link: Link { previous: visits.size - 1, move },
-      }
-
-      if best.get(next.pose) is some(rank) and rank <= next.rank() { continue }
-      best[next.pose] = next.rank()
-      waiting.push(next, is_easier)
+      })
     }
   }
 
+  proof no_way_is_easier(build, route, frontier, none)
   Exploration { visits, is_finished: false }
+}
+
+// The best rank so far of each pose that has been reached, and the visits that are still to make.
+type Frontier { best: Map<Pose, (Int, Int)> = Map(), waiting: Heap<Visit> = Heap() }
+  claim is_heap(@waiting.items(), is_easier)
+
+// Queues the visit, unless a way to its pose that's at least as easy is known.
+fn Frontier.offer(edit self, visit: Visit) {
+  claim @has_reached(visit.pose, visit.effort, visit.move_count)
+  claim every queued in @waiting.items() { queued == visit or (old @waiting).items().has(queued) }
+  claim every pose: Pose {
+    if (old @best).get(pose) is some(rank) { @has_reached(pose, rank.0, rank.1) }
+  }
+
+  claim every pose: Pose {
+    if @is_taken(pose) {
+      (old self).is_taken(pose) and @best.get(pose) == (old @best).get(pose)
+    }
+  }
+
+  if @best.get(visit.pose) is some(rank) and rank <= visit.rank() { return }
+  @best[visit.pose] = visit.rank()
+  @waiting.push(visit, is_easier)
+}
+
+fn Frontier.take_easiest(edit self) -> Visit? {
+  claim identical(@best, old @best)
+  claim every queued in @waiting.items() { (old @waiting).items().has(queued) }
+  claim if result is some(visit) { (old @waiting).items().has(visit) }
+  claim every queued in @waiting.items() { is_no_harder(result, queued.effort, queued.move_count) }
+  claim every pose: Pose {
+    if @is_taken(pose) { (old self).is_taken(pose) or @is_best_visit(result, pose) }
+  }
+
+  while @waiting.pop(is_easier) is some(visit) {
+    invariant is_heap(@waiting.items(), is_easier)
+    invariant every queued in @waiting.items() { (old @waiting).items().has(queued) }
+    invariant every queued in (old @waiting).items() {
+      @waiting.items().has(queued) or @best.get(queued.pose) != queued.rank()
+    }
+
+    // A visit is passed over if an easier way to its pose has turned up since it was queued.
+    if @best.get(visit.pose) == visit.rank() { return visit }
+  }
+
+  none
 }
 
 // Of two ways that take the same effort, the shorter is easier to read.
@@ -87,17 +202,33 @@ fn is_easier(a: Visit, b: Visit) -> Bool { a.rank() < b.rank() }
 
 // Lists the moves that the route allows, whether or not anyone can make them.
 fn every_move(route: Route) -> List<Move> {
-  var moves = List<Move>()
-  for side in Side.all {
-    for hold in route.holds {
-      moves.extend([Move.hand(side, hold), Move.foot(side, hold.spot)])
-    }
-
-    for chip in route.chips { moves.push(:foot(side, chip)) }
-    moves.push(:foot(side, none))
+  claim every move: Move {
+    if route.allows(move) { result.has(move) }
   }
 
-  for hold in route.holds { moves.push(:swing(hold)) }
+  claim every move in result { route.allows(move) }
+
+  swings = route.holds.map(hold => Move.swing(hold))
+  prove every hold in route.holds { swings.has(:swing(hold)) }
+  limb_moves(:left, route) + limb_moves(:right, route) + swings
+}
+
+fn limb_moves(side: Side, route: Route) -> List<Move> {
+  claim every hold in route.holds {
+    result.has(:hand(side, hold)) and result.has(:foot(side, hold.spot))
+  }
+
+  claim every chip in route.chips { result.has(:foot(side, chip)) }
+  claim result.has(:foot(side, none))
+  claim every move in result { route.allows(move) }
+
+  var moves = List<Move>()
+  for hold in route.holds {
+    moves.extend([Move.hand(side, hold), Move.foot(side, hold.spot)])
+  }
+
+  for chip in route.chips { moves.push(:foot(side, chip)) }
+  moves.push(:foot(side, none))
   moves
 }
 
@@ -109,8 +240,15 @@ fn Exploration.closest(self, build: Build, route: Route) -> Visit {
 }
 
 fn Exploration.moves_to(self, end: Visit) -> List<Move> {
+  proved require every visit in @visits { counts_down(@visits, visit) }
+  proved require counts_down(@visits, end)
+  claim result == trail(@visits, end)
+
   var moves = List<Move>(), visit = end
   while visit.link is some(link) {
+    invariant counts_down(@visits, visit)
+    invariant trail(@visits, visit) + moves.reversed() == trail(@visits, end)
+
     moves.push(link.move)
     visit = @visits[link.previous]
   }
