@@ -3,8 +3,9 @@
 import ./body { Build }
 import ./climb { Climb }
 import ./route { Route }
+import ./rulebook { can_climb, may_follow }
 import ./search { Attempt, attempt }
-import ./wall { Hold, Spot, Wall }
+import ./wall { Hold, Spot, Wall, start_hold }
 
 // A new hold is at most this far from the one before.
 pub const max_gap_cm: u8 = 125
@@ -18,6 +19,10 @@ pub fn Player.other(self) -> Player {
 pub data Builds { human: Build, computer: Build }
 
 pub fn Builds.of(self, player: Player) -> Build {
+  // The claims below use this function to say whose body a climb is in.
+  claim if player == :human { result == @human }
+  claim if player == :computer { result == @computer }
+
   if player is :human { @human } else { @computer }
 }
 
@@ -43,8 +48,18 @@ pub type Round {
       and challenge.climb.route.holds == @route.holds[..i + 2]
       and challenge.climb.route.chips == @route.chips
   }
+  // The route has only what's on this wall, and each hold is placed by the rules.
+  claim @route.holds[0] == start_hold and @route.chips == @wall.chips
+  claim every i in 1..@route.holds.size {
+    @wall.holds.has(@route.holds[i]) and may_follow(@route.holds[i - 1].spot, @route.holds[i].spot)
+  }
+  // So it has no more holds than the wall has rows.
+  claim @route.holds.size <= @route.target().spot.row
 
 pub fn Round.new(wall: Wall, builds: Builds, setter: Player) -> Round {
+  claim result.wall == wall and result.builds == builds and result.setter == setter
+  claim result.challenges.is_empty()
+
   Round { wall, builds, route: Route(wall), setter }
 }
 
@@ -63,9 +78,17 @@ pub spec fn Round.is_fair(self, challenge: Challenge) -> Bool {
     and challenge.climb.route.chips == @route.chips
 }
 
+// The wall has a hold there that may come next, and the setter has a way up to it.
+pub spec fn Round.can_set(self, spot: Spot) -> Bool {
+  hold = @wall.holds.first_where(candidate => candidate.spot == spot) else return false
+  may_follow(@route.holds[@route.holds.size - 1].spot, spot)
+    and can_climb(@builds.of(@setter), Route { holds: @route.holds + [hold], chips: @wall.chips })
+}
+
 // Has the setter try a hold, without adding it.
 pub fn Round.try_out(self, spot: Spot) -> Challenge {
   claim if succeeds { @is_fair(result) and result.hold().spot == spot }
+  claim succeeds == @can_set(spot)
 
   hold = @wall.hold_at(spot) else fail Refusal.no_hold
   if @misplacement(spot) is some(refusal) { fail refusal }
@@ -77,10 +100,24 @@ pub fn Round.try_out(self, spot: Spot) -> Challenge {
 
 // Every challenge that the setter could make. A setter who has none loses the round.
 pub fn Round.options(self) -> List<Challenge> {
-  claim every option in result { @is_fair(option) }
+  claim every option in result { @is_fair(option) and @can_set(option.hold().spot) }
+
+  // None is missing, so nobody loses for want of a hold when they have one.
+  claim every spot: Spot {
+    if @can_set(spot) {
+      any option in result { option.hold().spot == spot }
+    }
+  }
 
   var options = List<Challenge>()
-  for hold in @wall.holds {
+  for index, hold in @wall.holds {
+    invariant every option in options { @is_fair(option) and @can_set(option.hold().spot) }
+    invariant every tried in @wall.holds[..index] {
+      if @can_set(tried.spot) {
+        any option in options { option.hold().spot == tried.spot }
+      }
+    }
+
     options.push(@try_out(hold.spot) catch Refusal(_) { continue })
   }
 
@@ -92,6 +129,7 @@ pub data Turn { challenge: Challenge, answer: Attempt }
 
 // Adds a hold to the route, if the setter can climb to it, and passes the turn.
 pub fn Round.set(edit self, spot: Spot) -> Turn {
+  claim succeeds == (old self).can_set(spot)
   claim if fails { identical(self, old self) }
   claim if succeeds {
     @challenges == old @challenges + [result.challenge]
@@ -99,10 +137,16 @@ pub fn Round.set(edit self, spot: Spot) -> Turn {
       and @route.target().spot == spot
       and @setter != old @setter
       and @builds == old @builds
+      and @wall == old @wall
   }
 
   claim if succeeds { result.answer.is_by(@builds.of(@setter), @route) }
   claim if succeeds and result.answer is :finished(climb) { climb.is_finished() }
+
+  // The other climber matches it if there's any way that they can.
+  claim if succeeds {
+    (result.answer is :finished(_)) == can_climb(@builds.of(@setter), @route)
+  }
 
   challenge = @try_out(spot)
   @route = challenge.climb.route

@@ -47,7 +47,18 @@ test "the options are the holds that the setter can climb" {
   expect Round(wall_of([]), builds, :human).options().is_empty()
 }
 
-test "whoever sets first has a hold to set" (build: Build, seed: Int) {
-  round = Round(generate(seed, 1), Builds { human: build, computer: :tall }, :human)
+test "a hold on the top row is an option, and leaves none after it" {
+  ladder = [hold("f11", :jug), hold("f16", :jug), hold("f20", :jug)]
+  var round = Round(wall_of(ladder), Builds { human: :springy, computer: :springy }, :human)
+  for rung in ladder {
+    expect round.options().map(option => option.hold()) == [rung]
+    expect round.set(rung.spot).answer is :finished(_)
+  }
+
+  expect round.options().is_empty()
+}
+
+test "whoever sets first has a hold to set" (build: Build, seed: Int, number: Int) {
+  round = Round(generate(seed, number), Builds { human: build, computer: :tall }, :human)
   expect round.options().any(option => option.hold().spot.row == 7)
 }

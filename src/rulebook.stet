@@ -40,6 +40,11 @@ spec fn is_near(a: Spot, b: Spot, limit_cm: Int) -> Bool {
   across * across + up * up <= limit_cm * limit_cm
 }
 
+// A new hold is higher than the last, and within 125 cm of it.
+pub spec fn may_follow(last: Spot, next: Spot) -> Bool {
+  next.row > last.row and is_near(next, last, 125)
+}
+
 spec fn foot_fits(build: Build, pose: Pose, foot: Spot?) -> Bool {
   spot = foot else return true
   is_near(spot, pose.left_hand, build.reach)
