@@ -2,6 +2,7 @@
 import random { Rng }
 import ./round { Challenge, Round }
 import ./search { attempt }
+import ./wall { Spot }
 
 // The computer thinks about only so many of its options, picked at random.
 pub table Level | options_weighed: Size? {
@@ -13,8 +14,13 @@ pub table Level | options_weighed: Size? {
 // Returns the challenge to set, or none if the setter can't climb to any hold.
 pub fn choose(round: Round, level: Level, edit rng: Rng) -> Challenge? {
   // The computer has climbed whatever it sets, in its own body and on the route as it stands.
-  claim if result is some(choice) { round.is_fair(choice) }
+  claim if result is some(choice) { round.is_fair(choice) and round.can_set(choice.hold().spot) }
   claim (result is none) == round.options().is_empty()
+
+  // It only gives up when the rules leave it no hold.
+  claim if result is none {
+    every spot: Spot { not round.can_set(spot) }
+  }
 
   var options = round.options()
   rng.shuffle(edit options)

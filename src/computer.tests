@@ -18,6 +18,44 @@ test "failing that, it picks the hold that costs its rival most" (seed: Int) {
   expect chosen([hold("e7", :jug), hold("f9", :sloper)], :hard, seed) == at("e7")
 }
 
+// How many times in 600 the computer chooses each of three holds, from its worst to its best.
+fn tally(level: Level) -> List<Int> {
+  ranked = [
+    hold("f9", :jug),   // Only the computer has to swing.
+    hold("e7", :jug),   // Neither has to.
+    hold("f11", :jug),  // The player can't get there.
+  ]
+
+  choices = List.filled_by(600, seed => chosen(ranked, level, seed))
+  ranked.map(option => choices.count(spot => spot == option.spot))
+}
+
+// The counts are of random draws, whose standard deviation is under 12.
+fn is_about(counts: [Int], expected: [Int]) -> Bool {
+  every i, count in counts { (count - expected[i]).abs() <= 36 }
+}
+
+test "an easy computer weighs one option, so it's as likely to set any" {
+  expect is_about(tally(:easy), [200, 200, 200])
+}
+
+test "a normal computer sets the better of two options" {
+  // Of the three pairs, the holds are the better in none, one and two.
+  counts = tally(:normal)
+  expect counts[0] == 0 and is_about(counts, [0, 200, 400])
+}
+
+test "a hard computer sets the best option" { expect tally(:hard) == [0, 0, 600] }
+
+test "a hard computer weighs every option, however many there are" (seed: Int) {
+  var holds: List<Hold> = [hold("f11", :jug)]
+  for row in 7..=8 {
+    for column in 2..=8 { holds.push(Hold { spot: Spot { column, row }, grip: :jug }) }
+  }
+
+  expect chosen(holds, :hard, seed) == at("f11")
+}
+
 test "it gives up rather than set a hold that only its rival can reach" (level: Level, seed: Int) {
   expect chosen([hold("f9", :crimp)], level, seed) is none
 }
