@@ -2,7 +2,6 @@
 import random { Rng }
 import ./round { Challenge, Round }
 import ./search { attempt }
-import ./wall { Spot }
 
 // The computer thinks about only so many of its options, picked at random.
 pub table Level | options_weighed: Size? {
@@ -18,9 +17,7 @@ pub fn choose(round: Round, level: Level, edit rng: Rng) -> Challenge? {
   claim (result is none) == round.options().is_empty()
 
   // It only gives up when the rules leave it no hold.
-  claim if result is none {
-    every spot: Spot { not round.can_set(spot) }
-  }
+  claim if result is none { round.has_no_hold_to_set() }
 
   var options = round.options()
   rng.shuffle(edit options)

@@ -5,6 +5,7 @@ import ./computer { Level }
 import ./picture
 import ./prompt
 import ./round { Builds, Player, Refusal, Round, Turn, max_gap_cm }
+import ./rulebook { can_climb }
 import ./search { Attempt }
 import ./story
 import ./wall { Spot, parse_spot, row_count }
@@ -15,6 +16,15 @@ pub const walls_to_win = 3
 type Ending = stuck | no_hold_to_set
 
 pub fn play(edit input: io.Reader, seed: Int, builds: Builds, level: Level, edit rng: Rng) {
+  // The player sets first on wall 1. After that, the last wall's loser does.
+  claim before play_round(_, next, _, _) {
+    if verdict called {
+      last verdict(ended, _) returned _ and next.setter == ended.setter
+    } else {
+      next.setter == :human
+    }
+  }
+
   var winners = List<Player>(), first_setter = Player.human
   while Player.all.all(player => wins(winners, player) < walls_to_win) {
     number = winners.size + 1
@@ -37,6 +47,16 @@ pub fn play(edit input: io.Reader, seed: Int, builds: Builds, level: Level, edit
 fn wins(winners: [Player], player: Player) -> Int { winners.count(winner => winner == player) }
 
 fn play_round(edit input: io.Reader, edit round: Round, level: Level, edit rng: Rng) -> Ending {
+  // A climber only loses to their rival's hold that they have no way up to, or with no hold to set.
+  claim if succeeds {
+    match result {
+      :stuck => not can_climb(round.builds.of(round.setter), round.route)
+        and round.challenges.last() is some(challenge)
+        and challenge.setter != round.setter
+      :no_hold_to_set => round.has_no_hold_to_set()
+    }
+  }
+
   loop {
     played = match round.setter {
       :human => human_turn(edit input, edit round)
@@ -49,7 +69,17 @@ fn play_round(edit input: io.Reader, edit round: Round, level: Level, edit rng: 
   }
 }
 
+// The turn is the one that has just been played in this round, or none if there's none to play.
+spec fn is_outcome(played: Turn?, round: Round) -> Bool {
+  turn = played else return round.has_no_hold_to_set()
+  round.challenges.last() == turn.challenge
+    and turn.challenge.setter != round.setter
+    and (turn.answer is :finished(_)) == can_climb(round.builds.of(round.setter), round.route)
+}
+
 fn human_turn(edit input: io.Reader, edit round: Round) -> Turn? {
+  claim if succeeds { is_outcome(result, round) }
+
   options = round.options()
   example = (try options.first()).hold().spot.name()
   view = "\n{picture.draw(round, options)}\n"
@@ -71,7 +101,10 @@ fn human_turn(edit input: io.Reader, edit round: Round) -> Turn? {
 }
 
 fn computer_turn(edit round: Round, level: Level, edit rng: Rng) -> Turn? {
+  claim is_outcome(result, round)
+
   choice = try computer.choose(round, level, edit rng)
+  prove round.can_set(choice.hold().spot)  // So the panic below is never reached.
   round.set(choice.hold().spot) catch Refusal(_) { panic("the computer has just climbed this") }
 }
 

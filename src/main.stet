@@ -30,6 +30,10 @@ fn choose_builds(edit input: io.Reader, edit rng: Rng) -> Builds {
 }
 
 fn play(seed: Int, level: Level) {
+  // Once the seed is chosen, nothing is left to chance or the time.
+  claim never uses Random
+  claim never uses Clock
+
   Console.print("MATCH MY REACH (seed {seed})")
   Console.print(
     "Add holds that you can reach, and hope that your rival can't. Type help for the rules."

@@ -85,6 +85,10 @@ pub spec fn Round.can_set(self, spot: Spot) -> Bool {
     and can_climb(@builds.of(@setter), Route { holds: @route.holds + [hold], chips: @wall.chips })
 }
 
+pub spec fn Round.has_no_hold_to_set(self) -> Bool {
+  every spot: Spot { not @can_set(spot) }
+}
+
 // Has the setter try a hold, without adding it.
 pub fn Round.try_out(self, spot: Spot) -> Challenge {
   claim if succeeds { @is_fair(result) and result.hold().spot == spot }
