@@ -3,7 +3,7 @@
 import ./body { Build, grip_effort, swing_effort }
 import ./fixtures { at }
 import ./route { Route }
-import ./wall { Spot }
+import ./wall { Hold, Spot }
 
 // A body is its left hand, right hand, left foot and right foot.
 pub type Limbs = List<Spot?>
@@ -61,20 +61,54 @@ pub fn next_positions(build: Build, route: Route, limbs: Limbs) -> List<(Limbs, 
   next.filter(((after, _)) => is_possible(build, after))
 }
 
-// Lowers the effort of each position until nothing changes, and returns the finish's.
-pub fn least_effort(build: Build, route: Route) -> Int? {
-  var least = Map<Limbs, Int>(), changed = Deque<Limbs>()
-  least[start] = 0
+// The least effort that gets to each position, and then the fewest moves. It lowers them until
+// nothing changes.
+pub fn easiest_ways(build: Build, route: Route) -> Map<Limbs, (Int, Int)> {
+  var least = Map<Limbs, (Int, Int)>(), changed = Deque<Limbs>()
+  least[start] = (0, 0)
   changed.push_back(start)
   while changed.pop_front() is some(limbs) {
-    so_far = least.get(limbs) else panic("it was recorded when it was queued")
+    (spent, move_count) = least.get(limbs) else panic("it was recorded when it was queued")
     for (after, effort) in next_positions(build, route, limbs) {
-      if least.get(after) is some(known) and known <= so_far + effort { continue }
-      least[after] = so_far + effort
+      way = (spent + effort, move_count + 1)
+      if least.get(after) is some(known) and known <= way { continue }
+      least[after] = way
       changed.push_back(after)
     }
   }
 
-  target = some(route.target().spot)
-  least.filter_map((limbs, effort) => if limbs[..2].has(target) { effort } else { none }).min()
+  least
+}
+
+pub fn is_finish(route: Route, limbs: Limbs) -> Bool { limbs[..2].has(route.target().spot) }
+
+pub fn easiest_finish(route: Route, ways: Map<Limbs, (Int, Int)>) -> (Int, Int)? {
+  ways.filter_map((limbs, way) => if is_finish(route, limbs) { way } else { none }).min()
+}
+
+// A distance as it's printed, which is rounded up.
+pub fn whole_cm(a: Spot, b: Spot) -> Int {
+  cm_between(a, b).ceil().to_int() else panic("a wall is a few meters high")
+}
+
+// How many centimeters the best move to the hold is short by, or none if no move can be tried.
+pub fn shortfall(build: Build, limbs: Limbs, target: Hold) -> Int? {
+  [some(left), some(right), _, _] = limbs else panic("hands don't hang")
+  spot = target.spot
+  var shortfalls = List<Int>()
+  if limbs[2..].filter_map(foot => whole_cm(try foot, spot) - build.reach).max() is some(by_feet) {
+    if spot.column <= right.column + 1 {
+      shortfalls.push(max(by_feet, whole_cm(right, spot) - build.span))
+    }
+
+    if left.column <= spot.column + 1 {
+      shortfalls.push(max(by_feet, whole_cm(left, spot) - build.span))
+    }
+  }
+
+  if target.grip != :crimp {
+    shortfalls.push(max(whole_cm(left, spot), whole_cm(right, spot)) - build.swing)
+  }
+
+  shortfalls.min()
 }

@@ -1,7 +1,6 @@
 // Reads what a duel printed, as a player would, and holds it to the plain model of the rules.
 import ./body { Build }
-import ./fixtures { at }
-import ./model { Limbs }
+import ./replay
 import ./route { Route }
 import ./wall { Wall, generate, parse_spot }
 
@@ -28,7 +27,8 @@ fn check_wall(wall: Wall, lines: [Str]) -> Int {
     named = words.filter_map(word => wall.hold_at(try parse_spot(word)))
     tried = if named.first() is some(hold) { route.with_hold(hold) } else { route }
 
-    is_finished = check_attempt(build, tried, lines[index..])
+    told = lines[index..].split_where(text => not text.starts_with("  "))[0].map(text => "{text}")
+    is_finished = replay.check_attempt(build, tried, told)
     if words.has("set") or words.has("sets") {
       expect is_finished
       route = tried
@@ -36,54 +36,4 @@ fn check_wall(wall: Wall, lines: [Str]) -> Int {
   }
 
   count
-}
-
-fn check_attempt(build: Build, route: Route, lines: [Str]) -> Bool {
-  expect stamina_on(lines[0]) == build.stamina
-  var limbs = model.start, stamina = Int(build.stamina), next_line = 1
-  while lines[next_line].starts_with("  [") {
-    for move in lines[next_line][7..].split_text(", ") {
-      after = after_move(limbs, move.words().list())
-      efforts =
-        model.next_positions(build, route, limbs).filter(((each_one, _)) => each_one == after)
-      stamina -= (efforts.map(((_, effort)) => effort).min() else panic("can't make: {move}"))
-      limbs = after
-    }
-
-    expect stamina >= 0 and stamina_on(lines[next_line]) == stamina
-    next_line += 1
-  }
-
-  if limbs[..2].has(route.target().spot) {
-    expect lines[next_line] == "  Got it, with {stamina} stamina to spare."
-    return true
-  }
-
-  expect lines[next_line].starts_with("  Stuck with ")
-  if model.least_effort(build, route) is some(effort) {
-    expect effort > build.stamina and lines[next_line].ends_with("too tired.")
-    expect lines[next_line + 2].starts_with("  The easiest way takes {effort} in all")
-  } else {
-    expect lines[next_line].ends_with("is out of reach.")
-  }
-
-  false
-}
-
-fn stamina_on(line: Str) -> Int? { line[3..5].trim().to_int() }
-
-fn after_move(limbs: Limbs, words: [Str]) -> Limbs {
-  var after = limbs
-  match words {
-    ["SWING", "to", name, _] => after = [some(at(name)), some(at(name)), none, none]
-    ["left", "hand", "to", name, _] => after[0] = at(name)
-    ["right", "hand", "to", name, _] => after[1] = at(name)
-    ["left", "foot", "to", name] => after[2] = at(name)
-    ["right", "foot", "to", name] => after[3] = at(name)
-    ["left", "foot", "off"] => after[2] = none
-    ["right", "foot", "off"] => after[3] = none
-    else => panic("that isn't a move")
-  }
-
-  after
 }

@@ -1,7 +1,5 @@
-import random
-import ./fixtures { at, hold, route_of }
+import ./fixtures { at, drawn_route, hold, route_of }
 import ./model
-import ./wall { Grip, Hold, Spot }
 
 fn moves_of(build: Build, route: Route) -> List<Move>? {
   :finished(climb) = attempt(build, route) else return none
@@ -45,41 +43,18 @@ test "a climber who can't reach gets as close as they can" {
   expect climb.pose().has_hand_on(at("f8"))
 }
 
-// Builds a route whose holds are about a move apart, so that each kind of outcome is common.
-fn drawn_route(seed: Int) -> Route {
-  var rng = random.new(seed), route = route_of([])
-  for _ in 0..rng.between(1, 9) {
-    last = route.target().spot
-    spot = Spot {
-      column: (last.column + rng.between(-2, 2)).clamp(0, 10),
-      row: last.row + rng.between(1, 4),
-    }
-
-    route.holds.push(Hold { spot, grip: Grip.all[rng.below(3)] })
-    if spot.row > 16 { break }
-  }
-
-  for _ in 0..rng.below(7) {
-    route.chips.push(Spot { column: rng.below(11), row: rng.between(2, 12) })
-  }
-
-  route
-}
-
-fn least_effort(build: Build, route: Route) -> Int? {
-  match attempt(build, route) {
-    :finished(climb) => build.stamina - climb.stamina()
-    :too_tired(_, _, needed) => needed
-    :out_of_reach(_) => none
-  }
-}
-
-test "the search finds the least effort that a plain model does" (build: Build, seed: Int) {
+test "the search finds the least effort that a plain model does, and then the fewest moves" (
+  build: Build,
+  seed: Int,
+) {
   route = drawn_route(seed)
-  least = model.least_effort(build, route)
-  expect least_effort(build, route) == least
-  expect (attempt(build, route) is :finished(_))
-    == (least is some(effort) and effort <= build.stamina)
+  easiest = model.easiest_finish(route, model.easiest_ways(build, route))
+  match attempt(build, route) {
+    :finished(climb) => expect easiest == (build.stamina - climb.stamina(), climb.steps.size)
+    :too_tired(_, _, needed) =>
+      expect needed > build.stamina and easiest is some((effort, _)) and effort == needed
+    :out_of_reach(_) => expect easiest is none
+  }
 }
 
 test "the model's routes have every kind of outcome" {

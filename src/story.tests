@@ -1,5 +1,6 @@
 import ./body { Build }
-import ./fixtures { hold, route_of }
+import ./fixtures { drawn_route, hold, route_of }
+import ./replay
 import ./route { Route }
 import ./search { attempt }
 
@@ -45,4 +46,22 @@ test "a hold that's too far across is measured from a hand" {
     It's 161 cm from the left hand, with a span of 160.
     It's a swing of 161 cm, with a limit of 125.
     """
+}
+
+test "a climber who hangs is told that they have no foot on" {
+  expect told(:springy, route_of([hold("f12", :jug), hold("f19", :jug)])) == """
+    [10] start
+    [ 7] SWING to f12 (jug)
+    Stuck with both hands on f12: f19 is out of reach.
+    There's no foot on to stretch from.
+    It's a swing of 175 cm, with a limit of 150.
+    """
+}
+
+test "every move and every reason that's told holds in the plain model" {
+  build = each(Build.all)
+  for seed in 0..100 {
+    route = drawn_route(seed)
+    _ = replay.check_attempt(build, route, tell(attempt(build, route)))
+  }
 }
