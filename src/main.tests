@@ -1,6 +1,6 @@
 // These tests run the real main on a simulated machine.
 import server/scenarios { run_command }
-import ./referee
+import ./referee { Duel }
 import ./wall { Spot }
 
 fn with_program(scene: fn()) { scenarios.run(main, autostart: false, scene) }
@@ -112,8 +112,8 @@ test "whoever gets stuck loses the wall, and sets first on the next" with scenar
 }
 
 // A player who names every spot above the start, in a new order each time, until the duel is over.
-fn blind_answers(seed: Int) -> Text {
-  var rng = random.new(seed), names = List<Text>(), answers = ""
+fn blind_answers(seed: Int) -> List<Text> {
+  var rng = random.new(seed), names = List<Text>(), answers = List<Text>()
   for row in 7..=20 {
     for column in 0..11 { names.push(Spot { column, row }.name()) }
   }
@@ -121,25 +121,48 @@ fn blind_answers(seed: Int) -> Text {
   // There are five walls at most, and each has room for seven of the player's holds.
   for _ in 0..5 * 8 {
     rng.shuffle(edit names)
-    answers.add("{names.join("\n")}\n")
+    answers.extend(names)
   }
 
   answers
 }
 
-test "a referee agrees with every sequence and every fall in a whole duel" with scenarios {
-  build = each(Build.all)
-  level = each(Level.all)
-  seed = 3 * Int(build) + Int(level)
-  with_program(() => {
-    output =
-      transcript("--seed {seed} --level {level.name}", "{build.name}\n\n{blind_answers(seed)}")
-    expect referee.check_duel(seed, output) >= 6
+// Plays a whole duel before the referee, and returns what was printed.
+fn refereed(seed: Int, level: Level, yours: Build, rivals: Build) -> Text {
+  answers = blind_answers(seed)
+  output = transcript(
+    "--seed {seed} --level {level.name}",
+    "{yours.name}\n{rivals.name}\n{answers.join("\n")}\n",
+  )
+  referee.check_duel(Duel { seed, level, yours, rivals, answers }, output)
+  output
+}
 
-    won = output.count("the wall!\n")
-    lost = output.count("takes the wall.\n")
-    expect max(won, lost) == 3 and min(won, lost) < 3
-    ending = if won == 3 { "You win the duel!" } else { "Your rival wins the duel." }
-    expect output.ends_with("Score: you {won}, rival {lost}.\n{ending}\n")
+test "a referee agrees with every line of a duel, for each pair of builds" with scenarios {
+  set_time_limit(120s)
+  with_program(() => {
+    var printed = ""
+    for yours in Build.all {
+      for index, rivals in Build.all.filter(build => build != yours) {
+        printed.add(refereed(3 * Int(yours) + index, Level.all[index], yours, rivals))
+      }
+    }
+
+    // Between them, these duels have to end in every way, or the referee would miss a wrong one.
+    endings = [
+      "You can't match",
+      "Your rival can't match",
+      "You topped out",
+      "Your rival topped out",
+      "You can't climb to any",
+      "Your rival can't climb to any",
+      "You win the duel",
+      "Your rival wins the duel",
+      "too tired",
+      "is out of reach",
+      "so it doesn't count",
+    ]
+
+    expect endings.filter(ending => not printed.contains(ending)) == []
   })
 }

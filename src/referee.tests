@@ -1,39 +1,200 @@
-// Reads what a duel printed, as a player would, and holds it to the plain model of the rules.
+// Follows a duel from its answers and its printed text, and accounts for each line. It keeps its
+// own turns, route and score, and uses none of the game's code for them.
 import ./body { Build }
+import ./computer { Level }
+import ./fixtures { at }
+import ./model { whole_cm }
 import ./replay
 import ./route { Route }
-import ./wall { Wall, generate, parse_spot }
+import ./search { attempt }
+import ./wall { Hold, Spot, Wall, generate }
 
-// Checks every sequence in the transcript, and returns how many there were.
-pub fn check_duel(seed: Int, transcript: Str) -> Int {
-  var count = 0
-  for index, text in transcript.split_text("======== Wall ").list()[1..] {
-    count += check_wall(generate(seed, index + 1), text.lines())
+// What the player chose, and what they typed from the first wall on.
+pub data Duel { seed: Int, level: Level, yours: Build, rivals: Build, answers: List<Text> }
+
+type Referee { duel: Duel, lines: List<Text>, next_line: Size = 0, next_answer: Size = 0 }
+
+pub fn check_duel(duel: Duel, transcript: Str) {
+  (_, some(played)) =
+    transcript.cut_text("The first to 3 walls wins.\n") else panic("no duel began")
+  var referee = Referee { duel, lines: played.lines().map(line => "{line}") }
+  var won = 0, lost = 0, do_you_start = true
+  while won < 3 and lost < 3 {
+    number = won + lost + 1
+    if number > 1 { _ = referee.answer_to("Press Enter for wall {number}.") }
+    referee.check_lines(["", "======== Wall {number} ========"])
+
+    have_you_won = referee.check_wall(generate(duel.seed, number), do_you_start)
+    if have_you_won { won += 1 } else { lost += 1 }
+    do_you_start = not have_you_won
+    referee.check_lines(["Score: you {won}, rival {lost}."])
   }
 
-  count
+  referee.check_lines([if won == 3 { "You win the duel!" } else { "Your rival wins the duel." }])
+  expect referee.next_line == referee.lines.size
 }
 
-fn check_wall(wall: Wall, lines: [Str]) -> Int {
-  var route = Route(wall), count = 0
-  for index, line in lines {
-    if not line.ends_with("] start") { continue }
-    count += 1
+// Returns whether the player won the wall.
+fn Referee.check_wall(edit self, wall: Wall, do_you_start: Bool) -> Bool {
+  var route = Route(wall), is_your_turn = do_you_start, is_matched = true
+  while is_matched {
+    choices = options(@build_of(is_your_turn), wall, route)
+    if choices.is_empty() { break }
 
-    // The heading is like "You (tall) set g9 (jug), and climb it:".
-    heading = lines[index - 1]
-    words = heading.split_in(ascii_set(" ():")).filter(word => not word.is_empty())
-    build = words.filter_map(word => Build.from_name(word))[0]
-    named = words.filter_map(word => wall.hold_at(try parse_spot(word)))
-    tried = if named.first() is some(hold) { route.with_hold(hold) } else { route }
-
-    told = lines[index..].split_where(text => not text.starts_with("  "))[0].map(text => "{text}")
-    is_finished = replay.check_attempt(build, tried, told)
-    if words.has("set") or words.has("sets") {
-      expect is_finished
-      route = tried
+    hold = if is_your_turn {
+      @your_hold(wall, route, choices)
+    } else {
+      @rivals_hold(route, choices)
     }
+
+    route.holds.push(hold)
+    expect @check_attempt(@build_of(is_your_turn), route)
+
+    is_your_turn = not is_your_turn
+    verb = if is_your_turn { "try" } else { "tries" }
+    @check_lines(["{@name_of(is_your_turn)} {verb} to match it:"])
+    is_matched = @check_attempt(@build_of(is_your_turn), route)
   }
 
-  count
+  @check_picture(route, [])
+  @check_lines([verdict(is_your_turn, is_matched, route.target().spot)])
+  not is_your_turn
+}
+
+fn verdict(have_you_lost: Bool, is_matched: Bool, last: Spot) -> Text {
+  (winner, loser, takes) = if have_you_lost {
+    ("Your rival", "You", "takes the wall.")
+  } else {
+    ("You", "Your rival", "take the wall!")
+  }
+
+  if not is_matched { return "{loser} can't match {last.name()}. {winner} {takes}" }
+  if last.row == 20 { return "{winner} topped out first, and {takes}" }
+  "{loser} can't climb to any new hold. {winner} {takes}"
+}
+
+// The model is too slow to try every option, so this asks the search, whose answer is proved.
+fn stamina_left(build: Build, route: Route, hold: Hold) -> Int? {
+  :finished(climb) = attempt(build, route.with_hold(hold)) else return none
+  climb.stamina()
+}
+
+fn options(build: Build, wall: Wall, route: Route) -> List<Hold> {
+  last = route.target().spot
+  near = wall.holds.filter(hold => hold.spot.row > last.row and whole_cm(hold.spot, last) <= 125)
+  near.filter(hold => stamina_left(build, route, hold) is not none)
+}
+
+// The player's hold is the first option that they name. Each answer before it is refused.
+fn Referee.your_hold(edit self, wall: Wall, route: Route, choices: [Hold]) -> Hold {
+  @check_picture(route, choices)
+  loop {
+    spot = at(@answer_to("Which hold do you set?"))
+    if choices.first_where(choice => choice.spot == spot) is some(hold) {
+      @check_lines(["", "{@name_of(is_you: true)} set {hold.name()}, and climb it:"])
+      return hold
+    }
+
+    @check_refusal(wall, route, spot)
+  }
+}
+
+fn Referee.check_refusal(edit self, wall: Wall, route: Route, spot: Spot) {
+  hold = wall.holds.first_where(candidate => candidate.spot == spot) else {
+    @check_lines(["There's no hand hold at {spot.name()}."])
+    return
+  }
+
+  last = route.target().spot
+  cm = whole_cm(spot, last)
+  if spot.row <= last.row {
+    @check_lines(["The new hold has to be higher than {last.name()}."])
+  } else if cm > 125 {
+    @check_lines(["{spot.name()} is {cm} cm from {last.name()}, and the limit is 125."])
+  } else {
+    @check_lines(["{@name_of(is_you: true)} try {spot.name()}:"])
+    expect not @check_attempt(@duel.yours, route.with_hold(hold))
+    @check_lines(["You can't climb it, so it doesn't count."])
+  }
+}
+
+fn Referee.rivals_hold(edit self, route: Route, choices: [Hold]) -> Hold {
+  @check_lines([""])
+  heading = @take_lines(1)[0]
+  chosen = choices.find_where(
+    hold => heading == "{@name_of(is_you: false)} sets {hold.name()}, and climbs it:"
+  ) else panic("the rival should set one of its options, but: {heading}")
+
+  // Its choice is at least as good as each of the options that it weighed.
+  leads = choices.map(hold => @rivals_lead(route, hold))
+  weighed = match @duel.level {
+    :easy => 1
+    :normal => min(2, choices.size)
+    :hard => choices.size
+  }
+
+  expect leads.count(lead => lead <= leads[chosen]) >= weighed
+  choices[chosen]
+}
+
+// No lead in stamina is as good as stumping the player.
+fn Referee.rivals_lead(self, route: Route, hold: Hold) -> Int {
+  yours = stamina_left(@duel.yours, route, hold) else return Int.max_value()
+  (stamina_left(@duel.rivals, route, hold) else panic("it's an option")) - yours
+}
+
+// The picture marks just the route and the player's options, with the stamina that each leaves.
+fn Referee.check_picture(edit self, route: Route, choices: [Hold]) {
+  @check_lines([""])
+  for index, line in @take_lines(20) {
+    row = 20 - index
+    [_, cells, labels] = line.split('|').list() else panic("a row has two edges")
+    in_row = choices.filter(hold => hold.spot.row == row)
+    expect columns_marked(cells, '[')
+      == route.holds.filter(hold => hold.spot.row == row).map(hold => Int(hold.spot.column))
+    expect columns_marked(cells, '(') == in_row.map(hold => Int(hold.spot.column))
+    expect labels == in_row.map(hold => @label(route, hold)).join("")
+  }
+
+  _ = @take_lines(2)  // These are the columns' letters and the legend.
+  @check_lines([""])
+}
+
+fn columns_marked(cells: Str, mark: u8) -> List<Int> {
+  List.filled_by(11, column => Int(column)).filter(column => cells[3 * column] == mark)
+}
+
+fn Referee.label(self, route: Route, hold: Hold) -> Text {
+  left = stamina_left(@duel.yours, route, hold) else panic("it's an option")
+  "  {hold.spot.name()}: {left} left"
+}
+
+// Returns whether the climber finished.
+fn Referee.check_attempt(edit self, build: Build, route: Route) -> Bool {
+  count = @lines[@next_line..].find_where(line => not line.starts_with("  "))
+    else panic("the duel ends in an attempt")
+  replay.check_attempt(build, route, @take_lines(count))
+}
+
+fn Referee.build_of(self, is_you: Bool) -> Build {
+  if is_you { @duel.yours } else { @duel.rivals }
+}
+
+fn Referee.name_of(self, is_you: Bool) -> Text {
+  if is_you { "You ({@duel.yours.name})" } else { "Your rival ({@duel.rivals.name})" }
+}
+
+fn Referee.answer_to(edit self, question: Str) -> Text {
+  @check_lines([question])
+  @next_answer += 1
+  @duel.answers[@next_answer - 1]
+}
+
+fn Referee.check_lines(edit self, expected: [Text]) {
+  expect @take_lines(expected.size) == expected
+}
+
+fn Referee.take_lines(edit self, count: Size) -> List<Text> {
+  @next_line += count
+  copy @lines[@next_line - count..@next_line]
 }
