@@ -22,6 +22,42 @@ test "the seed chooses the wall" with scenarios {
   })
 }
 
+test "a fresh seed is printed, and gives the same duel again" with scenarios {
+  with_program(() => {
+    output = transcript("", "tall\n\n")
+    (seed, _) = output.trim_prefix("MATCH MY REACH (seed ").cut(')')
+    expect transcript("--seed {seed}", "tall\n\n") == output
+    expect transcript("", "tall\n\n") != output
+  })
+}
+
+test "the level is normal unless another is named" with scenarios {
+  answers = "tall\nspringy\n{blind_answers(7).first_items(400).join("\n")}\n"
+  with_program(() => {
+    output = transcript("--seed 7", answers)
+    for level in Level.all {
+      expect (transcript("--seed 7 --level {level.name}", answers) == output) == (level == :normal)
+    }
+
+    expect run_command("--level expert").exit_code == 2
+  })
+}
+
+test "Enter accepts the rival that the seed suggests" with scenarios {
+  with_program(() => {
+    var suggested = Set<Text>()
+    for seed in 0..12 {
+      output = transcript("--seed {seed}", "strong\n\n")
+      (_, some(rest)) = output.cut_text("Or press Enter for ") else panic("there's no suggestion")
+      (name, _) = rest.cut('.')
+      expect rest.starts_with("{name}.\nYou're strong, and your rival is {name}. ")
+      suggested.add(name)
+    }
+
+    expect suggested.keys().sorted() == ["bendy", "springy", "tall"]
+  })
+}
+
 test "a player chooses two different builds, and is asked again after a mistake" with scenarios {
   with_program(() => {
     output = transcript("--seed 7", "\nshort\n  Bendy \r\nbendy\nstrong\n")
@@ -40,6 +76,19 @@ test "help, builds and quit work at a prompt, and the end of input quits" with s
     ) == 2
     expect output.ends_with("bendy.\nYou untie and go home.\n")
     expect transcript("", "").ends_with("bendy.\nYou untie and go home.\n")
+  })
+}
+
+test "help and quit work at every prompt of a duel" with scenarios {
+  answers = each("tall\n", "tall\nspringy\n", "tall\nspringy\n G9 \n", "tall\nspringy\ng9\ne14\n")
+  with_program(() => {
+    output = transcript("--seed 7", answers)
+    expect transcript("--seed 7", "{answers} QUIT \ne14\n") == output
+
+    so_far = output.strip_suffix("You untie and go home.\n") else panic("it didn't say goodbye")
+    question = so_far.lines().last() else panic("it asked nothing")
+    expect transcript("--seed 7", "{answers}Help\n")
+      == "{so_far}\n{help.rules()}\n\n{question}\nYou untie and go home.\n"
   })
 }
 

@@ -12,6 +12,10 @@ test "a seed gives the same wall each time, and a new one for each number" (seed
   expect generate(seed, 1) != generate(seed, 2)
 }
 
+test "another seed gives another wall" (seed: Int, other: Int) {
+  expect (generate(seed, 1) == generate(other, 1)) == (seed == other)
+}
+
 test "no bolt hole is used twice" (seed: Int) {
   wall = generate(seed, 1)
   spots = wall.holds.map(hold => hold.spot) + wall.chips

@@ -21,3 +21,9 @@ done
 # A huge line and bytes that aren't text are just wrong answers.
 { head -c 10000000 /dev/zero | tr '\0' 'x'; printf '\n\377\376\n'; } | "$PROGRAM" > out
 test "$(grep -c "isn't one of the choices" out)" = 2
+
+# Input that can't be read, such as a folder, is reported, and exits with 1.
+status=0
+"$PROGRAM" < . > out 2> error || status=$?
+test "$status" = 1
+grep -q '^match-my-reach: ' error
