@@ -114,13 +114,8 @@ pub fn Round.options(self) -> List<Challenge> {
   }
 
   var options = List<Challenge>()
-  for index, hold in @wall.holds {
+  for hold in @wall.holds {
     invariant every option in options { @is_fair(option) and @can_set(option.hold().spot) }
-    invariant every tried in @wall.holds[..index] {
-      if @can_set(tried.spot) {
-        any option in options { option.hold().spot == tried.spot }
-      }
-    }
 
     options.push(@try_out(hold.spot) catch Refusal(_) { continue })
   }

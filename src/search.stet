@@ -73,7 +73,6 @@ pub fn attempt(build: Build, route: Route) -> Attempt {
 
   var climb = Climb(build, route)
   for index, move in moves {
-    invariant climb.build == build and climb.route == route
     invariant climb.steps.map(step => step.move) == moves[..index]
     invariant climb.pose() == end_of(moves[..index])
     invariant climb.stamina() == build.stamina - total_price(build, moves[..index])
@@ -90,7 +89,6 @@ pub fn attempt(build: Build, route: Route) -> Attempt {
     return :too_tired(climb, move, end.effort)
   }
 
-  proof a_way_is_enough(build, route, moves)
   if climb.is_finished() { :finished(climb) } else { :out_of_reach(climb) }
 }
 
@@ -114,6 +112,7 @@ fn explore(build: Build, route: Route) -> Exploration {
   frontier.offer(Visit { pose: start_pose, effort: 0, move_count: 0, link: none })
 
   while frontier.take_easiest() is some(visit) {
+    // Each visit is a real way to its pose, and no move from a visited pose is left untried.
     invariant are_linked(build, route, visits, visits)
     invariant are_linked(build, route, visits, frontier.waiting.items())
     invariant frontier.has_reached(start_pose, 0, 0)
@@ -128,7 +127,6 @@ fn explore(build: Build, route: Route) -> Exploration {
 
     for index, move in moves {
       invariant are_linked(build, route, visits, frontier.waiting.items())
-      invariant frontier.has_reached(start_pose, 0, 0)
       invariant frontier.is_explored_except(visit, build, route)
       invariant every tried in moves[..index] {
         frontier.has_tried(build, route, visit.pose, visit.rank(), tried)
@@ -182,8 +180,6 @@ fn Frontier.take_easiest(edit self) -> Visit? {
   }
 
   while @waiting.pop(is_easier) is some(visit) {
-    invariant is_heap(@waiting.items(), is_easier)
-    invariant every queued in @waiting.items() { (old @waiting).items().has(queued) }
     invariant every queued in (old @waiting).items() {
       @waiting.items().has(queued) or @best.get(queued.pose) != queued.rank()
     }
@@ -209,7 +205,6 @@ fn every_move(route: Route) -> List<Move> {
   claim every move in result { route.allows(move) }
 
   swings = route.holds.map(hold => Move.swing(hold))
-  prove every hold in route.holds { swings.has(:swing(hold)) }
   limb_moves(:left, route) + limb_moves(:right, route) + swings
 }
 

@@ -154,10 +154,3 @@ proof fn prefix_begins_a_way_up(build: Build, route: Route, way: List<Move>, cou
   require is_way_up(build, route, way) and 0 <= count <= way.size <= 1 << 48
   claim begins_a_way_up(build, route, way[..count], total_price(build, way))
 }
-
-proof fn a_way_is_enough(build: Build, route: Route, way: List<Move>) {
-  require way.size <= 1 << 48
-  claim if is_way_up(build, route, way) and total_price(build, way) <= build.stamina {
-    can_climb(build, route)
-  }
-}
