@@ -1,3 +1,7 @@
+import ./body { Build }
+import ./fixtures { route_of }
+import ./search { attempt }
+
 test "a spot's name reads back as that spot" (spot: Spot) { expect parse_spot(spot.name()) == spot }
 
 expect start_hold.spot.name() == "f6"
@@ -14,6 +18,18 @@ test "a seed gives the same wall each time, and a new one for each number" (seed
 
 test "another seed gives another wall" (seed: Int, other: Int) {
   expect (generate(seed, 1) == generate(other, 1)) == (seed == other)
+}
+
+test "every wall has an easy opener just above the start" (seed: Int, number: Int) {
+  expect generate(seed, number).holds.any(hold => hold.spot.row == 7 and is_easy_opener(hold.spot))
+}
+
+test "every build gets to every easy opener in one move, with only the start's chips" {
+  spot = Spot { column: each(0..column_count), row: 7 }
+  if not is_easy_opener(spot) { return }
+
+  route = route_of([Hold { spot, grip: each(Grip.all) }])
+  expect attempt(each(Build.all), route) is :finished(climb) and climb.steps.size == 1
 }
 
 test "no bolt hole is used twice" (seed: Int) {
