@@ -16,6 +16,8 @@ pub const walls_to_win = 3
 type Ending = stuck | no_hold_to_set
 
 pub fn play(edit input: io.Reader, seed: Int, builds: Builds, level: Level, edit rng: Rng) {
+  claim before play_round(_, next, _, _) { next.builds == builds and next.challenges.is_empty() }
+
   // The player sets first on wall 1. After that, the last wall's loser does.
   claim before play_round(_, next, _, _) {
     if verdict called {
@@ -47,7 +49,11 @@ pub fn play(edit input: io.Reader, seed: Int, builds: Builds, level: Level, edit
 fn wins(winners: [Player], player: Player) -> Int { winners.count(winner => winner == player) }
 
 fn play_round(edit input: io.Reader, edit round: Round, level: Level, edit rng: Rng) -> Ending {
-  // A climber only loses to their rival's hold that they have no way up to, or with no hold to set.
+  claim if succeeds {
+    round.builds == old round.builds and round.wall == old round.wall
+  }
+
+  // A round only ends when a climber has no way up to the other's hold, or no hold to set.
   claim if succeeds {
     match result {
       :stuck => not can_climb(round.builds.of(round.setter), round.route)
@@ -78,6 +84,10 @@ spec fn is_outcome(played: Turn?, round: Round) -> Bool {
 }
 
 fn human_turn(edit input: io.Reader, edit round: Round) -> Turn? {
+  claim if succeeds {
+    round.builds == old round.builds and round.wall == old round.wall
+  }
+
   claim if succeeds { is_outcome(result, round) }
 
   options = round.options()
@@ -101,6 +111,7 @@ fn human_turn(edit input: io.Reader, edit round: Round) -> Turn? {
 }
 
 fn computer_turn(edit round: Round, level: Level, edit rng: Rng) -> Turn? {
+  claim round.builds == old round.builds and round.wall == old round.wall
   claim is_outcome(result, round)
 
   choice = try computer.choose(round, level, edit rng)
