@@ -55,19 +55,35 @@ The number in brackets is the stamina that's left after that line's moves.
 
 ## What's proved, and what's tested
 **Proved,** against the rules as src/rulebook.stet states them:
+- The builds have the numbers in the table above, and every climb starts where the rules say.
 - Every sequence, finished or not, keeps within its climber's reach and stamina, uses only what's on
   its route, and moves one limb at a time except in a swing.
-- Every hold that's added to a route has such a sequence to it, in its setter's build, with only the
-  holds that were on by then. A hold that's refused changes nothing.
-- The computer only chooses a hold that it has such a sequence to.
+- The search finishes a climb whenever there's a way up that the climber has the stamina for. Its
+  way is the least tiring, and of those the shortest.
+- It finds a hold out of reach only if there's no way at any cost. A climber who's too tired stops
+  on a least tiring way, at the first move that they can't pay for, and that way's total is right.
+- A hold is accepted just when it's on the wall, higher than the last, within 125 cm of it, and its
+  setter can climb to it with the holds that are on by then. A hold that's refused changes nothing.
+- A setter's options are exactly those holds. The computer chooses one of them whenever there is one.
+- A wall ends only when a climber has no way up to the other's hold, or has no hold to set. That
+  climber sets first on the next wall, and the player does on the first.
 
-**Checked on every call:** the search only proposes moves. Each is checked against the rules as it's
-added to a sequence, and the proofs rest on that check.
+The proofs stop at those decisions, and say nothing of the text that's read or printed. They cover
+calls that return, so they don't rule out a crash or a search that never ends.
+
+**Checked by the compiler:** once the seed is chosen, a duel uses no clock and no unseeded chance.
+
+**Checked on every call:** each of the search's moves is checked against the rules as it's added to a
+sequence. It's proved that this check only ever refuses a move for lack of stamina.
 
 **Only tested:**
-- That the search finds a way whenever there is one, and the least tiring. It's compared with a
-  plain model.
-- That the printed words match the sequence, and that the reason for a fall is right. A referee
-  replays whole duels from their text.
-- The walls, the limits on where a new hold may go, the score, the computer's tactics, and that a
-  seed repeats.
+- The printed text, who's given each wall, the reason that's given, and the score. A referee follows
+  twelve whole duels line by line, one for each pair of builds, which between them end in every way.
+  It keeps its own turns and score, and replays each sequence and fall in a plain model. For the
+  options it asks the proved search.
+- That a climber who can't reach is shown as close as their stamina gets them, and the distances
+  that explain it. These are compared with the model.
+- How many options each level weighs, and which the computer prefers.
+- The walls, including that each has a first hold for any build, and that a seed repeats.
+- The prompts, the command line and the exit codes.
+- That the program prints this page's table and sample. The tests read them from here.
