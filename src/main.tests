@@ -160,6 +160,15 @@ test "whoever gets stuck loses the wall, and sets first on the next" with scenar
   })
 }
 
+test "a hard rival who can top out does" with scenarios {
+  with_program(() => {
+    output = transcript("--seed 146 --level hard", "springy\ntall\ne10\ng15\n")
+    (_, some(last_turn)) = output.cut_text("You (springy) set g15") else panic("g15 was refused")
+    expect last_turn.contains("Your rival (tall) sets g20 ")
+    expect last_turn.contains("Your rival topped out first, and takes the wall.\n")
+  })
+}
+
 // A player who names every spot above the start, in a new order each time, until the duel is over.
 fn blind_answers(seed: Int) -> List<Text> {
   var rng = random.new(seed), names = List<Text>(), answers = List<Text>()
