@@ -137,8 +137,9 @@ fn Referee.rivals_hold(edit self, route: Route, choices: [Hold]) -> Hold {
   choices[chosen]
 }
 
-// No lead in stamina is as good as stumping the player.
+// No lead in stamina is as good as winning the wall, by topping out or stumping the player.
 fn Referee.rivals_lead(self, route: Route, hold: Hold) -> Int {
+  if hold.spot.row == 20 { return Int.max_value() }
   yours = stamina_left(@duel.yours, route, hold) else return Int.max_value()
   (stamina_left(@duel.rivals, route, hold) else panic("it's an option")) - yours
 }
