@@ -65,6 +65,7 @@ The number in brackets is the stamina that's left after that line's moves.
 - A hold is accepted just when it's on the wall, higher than the last, within 125 cm of it, and its
   setter can climb to it with the holds that are on by then. A hold that's refused changes nothing.
 - A setter's options are exactly those holds. The computer chooses one of them whenever there is one.
+- On hard, it chooses a hold that's on the top row or that you can't match, whenever it has one.
 - A wall ends only when a climber has no way up to the other's hold, or has no hold to set. That
   climber sets first on the next wall, and the player does on the first.
 
@@ -83,7 +84,7 @@ sequence. It's proved that this check only ever refuses a move for lack of stami
   options it asks the proved search.
 - That a climber who can't reach is shown as close as their stamina gets them, and the distances
   that explain it. These are compared with the model.
-- How many options each level weighs, and which the computer prefers.
+- How many options easy and normal weigh, and the rest of what the computer prefers.
 - The walls, including that each has a first hold for any build, and that a seed repeats.
 - The prompts, the command line and the exit codes.
 - That the program prints this page's table and sample. The tests read them from here.

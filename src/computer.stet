@@ -40,10 +40,14 @@ pub fn choose(round: Round, level: Level, edit rng: Rng) -> Challenge? {
   options.max_by(option => advantage(round, option))
 }
 
-// A hold that stumps the other climber comes first, and then one that tires them more than its
-// setter.
+// A hold that tops out or stumps the other climber comes first, and then one that tires them more
+// than its setter.
 fn advantage(round: Round, option: Challenge) -> (Bool, Int) {
   claim result.0 == wins_outright(round, option)
+
+  spot = option.hold().spot
+  if spot.is_at_top() { return (true, 0) }
+  prove may_follow(spot, Spot { ..spot, row: spot.row + 1 })  // So only stumping can win from here.
 
   match attempt(round.builds.of(round.setter.other()), option.climb.route) {
     :finished(answer) => (false, option.climb.stamina() - answer.stamina())

@@ -8,7 +8,7 @@ import ./round { Builds, Player, Refusal, Round, Turn, max_gap_cm }
 import ./rulebook { can_climb }
 import ./search { Attempt }
 import ./story
-import ./wall { Spot, parse_spot, row_count }
+import ./wall { Spot, parse_spot }
 
 pub const walls_to_win = 3
 
@@ -155,7 +155,7 @@ fn show_refusal(round: Round, spot: Spot, refusal: Refusal) {
 
 fn verdict(round: Round, ending: Ending) -> Text {
   last = round.route.target().spot
-  is_at_top = last.row == row_count
+  is_at_top = last.is_at_top()
   match (round.setter, ending) {
     (:human, :stuck) => "You can't match {last.name()}. Your rival takes the wall."
     (:computer, :stuck) => "Your rival can't match {last.name()}. You take the wall!"

@@ -38,6 +38,8 @@ pub fn column_letter(column: Column) -> Char { Char(u8('a') + u8(column)) }
 
 pub fn Spot.name(self) -> Text { "{column_letter(@column)}{@row}" }
 
+pub fn Spot.is_at_top(self) -> Bool { @row == row_count }
+
 pub fn Hold.name(self) -> Text { "{@spot.name()} ({@grip.name})" }
 
 fn Spot.squared_cm_to(self, other: Spot) -> Int {
