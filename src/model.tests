@@ -93,6 +93,11 @@ pub fn whole_cm(a: Spot, b: Spot) -> Int {
 
 // How many centimeters the best move to the hold is short by, or none if no move can be tried.
 pub fn shortfall(build: Build, limbs: Limbs, target: Hold) -> Int? {
+  both = [stretch_shortfall(build, limbs, target), swing_shortfall(build, limbs, target)]
+  both.filter_map(cm => cm).min()
+}
+
+pub fn stretch_shortfall(build: Build, limbs: Limbs, target: Hold) -> Int? {
   [some(left), some(right), _, _] = limbs else panic("hands don't hang")
   spot = target.spot
   var shortfalls = List<Int>()
@@ -106,9 +111,10 @@ pub fn shortfall(build: Build, limbs: Limbs, target: Hold) -> Int? {
     }
   }
 
-  if target.grip != :crimp {
-    shortfalls.push(max(whole_cm(left, spot), whole_cm(right, spot)) - build.swing)
-  }
-
   shortfalls.min()
+}
+
+pub fn swing_shortfall(build: Build, limbs: Limbs, target: Hold) -> Int? {
+  if target.grip == :crimp { return none }
+  limbs[..2].filter_map(hand => whole_cm(try hand, target.spot) - build.swing).max()
 }

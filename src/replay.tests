@@ -30,11 +30,8 @@ pub fn check_attempt(build: Build, route: Route, lines: [Text]) -> Bool {
   if model.easiest_finish(route, ways) is some((needed, _)) {
     check_too_tired(build, route, limbs, stamina, needed, ending)
   } else {
-    shortfalls = ways.filter_map((position, way) => {
-      if way.0 <= build.stamina { model.shortfall(build, position, route.target()) } else { none }
-    })
-
-    expect model.shortfall(build, limbs, route.target()) == shortfalls.min()
+    affordable = ways.filter((_, way) => way.0 <= build.stamina).keys()
+    check_closest(build, route.target(), limbs, affordable)
     check_out_of_reach(build, route.target(), limbs, ending)
   }
 
@@ -59,7 +56,28 @@ fn check_too_tired(
   ]
 }
 
-// Each reason has to name a real distance that's over a real limit.
+// No position that the climber can afford is closer. Nor would one shorten either of the two
+// distances that are printed, unless it lengthened the other.
+fn check_closest(build: Build, target: Hold, limbs: Limbs, affordable: [Limbs]) {
+  shortfalls = affordable.filter_map(position => model.shortfall(build, position, target))
+  expect model.shortfall(build, limbs, target) == shortfalls.min()
+
+  shown = misses(build, limbs, target)
+  for position in affordable {
+    other = misses(build, position, target)
+    if other.0 <= shown.0 and other.1 <= shown.1 { expect other == shown }
+  }
+}
+
+// How short a stretch and a swing fall. One that can't be tried is worse than any that can.
+fn misses(build: Build, limbs: Limbs, target: Hold) -> (Int, Int) {
+  (
+    model.stretch_shortfall(build, limbs, target) else Int.max_value(),
+    model.swing_shortfall(build, limbs, target) else Int.max_value(),
+  )
+}
+
+// Each reason has to name a real distance that's over a real limit, by just what the move is short.
 fn check_out_of_reach(build: Build, target: Hold, limbs: Limbs, ending: [Text]) {
   expect ending.size == 3
   expect ending[0] == "{stuck_at(limbs)}: {target.spot.name()} is out of reach."
@@ -69,7 +87,7 @@ fn check_out_of_reach(build: Build, target: Hold, limbs: Limbs, ending: [Text]) 
     spot = limbs[index] else continue
     cm = whole_cm(spot, target.spot)
     (measure, limit) = if index < 2 { ("span", build.span) } else { ("reach", build.reach) }
-    if cm > limit {
+    if cm > limit and cm - limit == model.stretch_shortfall(build, limbs, target) {
       true_reasons.push("  It's {cm} cm from the {name}, with a {measure} of {limit}.")
     }
   }
