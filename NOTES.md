@@ -20,6 +20,6 @@ SPEC.md is a short brief, so these are decided here until the owner says otherwi
 - Every wall has a first hold that any build can climb to.
 - Nothing is higher than the top row, so whoever sets a hold there wins the wall, even if it's matched.
 - A mistyped, misplaced or unclimbable hold is explained, and costs no turn.
-- A printed sequence is the least tiring, and of those the shortest. A climber who's too tired is shown on that sequence, up to the move that fails. One who can't reach is shown as close as their stamina gets them.
+- A printed sequence is the least tiring, and of those the shortest. A climber who's too tired is shown on that sequence, up to the move that fails. One who can't reach is shown as close as their stamina gets them: where a stretch or a swing falls least short, and of those places where the other does.
 - The computer weighs one random option on easy, two on normal and all of them on hard. It prefers a hold that tops out or stumps the player, and then the one that leaves it furthest ahead on stamina. It doesn't look further ahead.
 - Answers ignore case and the spaces around them. `quit` or the end of input exits with 0, input that can't be read with 1, and a wrong option with 2.

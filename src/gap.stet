@@ -45,8 +45,10 @@ pub fn swing(build: Build, pose: Pose, target: Hold) -> Gap? {
   Gap { limit: :swing, needed_cm, limit_cm: build.swing }
 }
 
-// How far short the better of the two falls, or none if neither can be tried.
-pub fn shortfall_cm(build: Build, pose: Pose, target: Hold) -> Int? {
-  gaps = [stretch(build, pose, target), swing(build, pose, target)]
-  gaps.filter_map(gap => gap?.shortfall_cm()).min()
+// How far short the better of the two falls, and then the other, so that a closer pose sorts first.
+// One that can't be tried counts as the furthest.
+pub fn shortfalls_cm(build: Build, pose: Pose, target: Hold) -> (Int, Int) {
+  by_stretch = stretch(build, pose, target)?.shortfall_cm() else Int.max_value()
+  by_swing = swing(build, pose, target)?.shortfall_cm() else Int.max_value()
+  (min(by_stretch, by_swing), max(by_stretch, by_swing))
 }

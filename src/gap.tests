@@ -1,6 +1,6 @@
 import ./model
 
-test "the shortfall is the plain model's, from any position" (
+test "the shortfalls are the plain model's, from any position" (
   build: Build,
   pose: Pose,
   target: Hold,
@@ -11,5 +11,7 @@ test "the shortfall is the plain model's, from any position" (
     pose.left_foot,
     pose.right_foot,
   ]
-  expect shortfall_cm(build, pose, target) == model.shortfall(build, limbs, target)
+  (nearer, further) = shortfalls_cm(build, pose, target)
+  (by_stretch, by_swing) = model.shortfalls(build, limbs, target)
+  expect [nearer, further] == [by_stretch, by_swing].sorted()
 }

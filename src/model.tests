@@ -91,30 +91,33 @@ pub fn whole_cm(a: Spot, b: Spot) -> Int {
   cm_between(a, b).ceil().to_int() else panic("a wall is a few meters high")
 }
 
-// How many centimeters the best move to the hold is short by, or none if no move can be tried.
-pub fn shortfall(build: Build, limbs: Limbs, target: Hold) -> Int? {
-  both = [stretch_shortfall(build, limbs, target), swing_shortfall(build, limbs, target)]
-  both.filter_map(cm => cm).min()
+// How many centimeters a stretch and a swing to the hold are short by. One that can't be tried is
+// worse than any that can.
+pub fn shortfalls(build: Build, limbs: Limbs, target: Hold) -> (Int, Int) {
+  (
+    stretch_shortfall(build, limbs, target) else Int.max_value(),
+    swing_shortfall(build, limbs, target) else Int.max_value(),
+  )
 }
 
 pub fn stretch_shortfall(build: Build, limbs: Limbs, target: Hold) -> Int? {
   [some(left), some(right), _, _] = limbs else panic("hands don't hang")
   spot = target.spot
-  var shortfalls = List<Int>()
+  var by_hand = List<Int>()
   if limbs[2..].filter_map(foot => whole_cm(try foot, spot) - build.reach).max() is some(by_feet) {
     if spot.column <= right.column + 1 {
-      shortfalls.push(max(by_feet, whole_cm(right, spot) - build.span))
+      by_hand.push(max(by_feet, whole_cm(right, spot) - build.span))
     }
 
     if left.column <= spot.column + 1 {
-      shortfalls.push(max(by_feet, whole_cm(left, spot) - build.span))
+      by_hand.push(max(by_feet, whole_cm(left, spot) - build.span))
     }
   }
 
-  shortfalls.min()
+  by_hand.min()
 }
 
-pub fn swing_shortfall(build: Build, limbs: Limbs, target: Hold) -> Int? {
+fn swing_shortfall(build: Build, limbs: Limbs, target: Hold) -> Int? {
   if target.grip == :crimp { return none }
   limbs[..2].filter_map(hand => whole_cm(try hand, target.spot) - build.swing).max()
 }

@@ -59,22 +59,12 @@ fn check_too_tired(
 // No position that the climber can afford is closer. Nor would one shorten either of the two
 // distances that are printed, unless it lengthened the other.
 fn check_closest(build: Build, target: Hold, limbs: Limbs, affordable: [Limbs]) {
-  shortfalls = affordable.filter_map(position => model.shortfall(build, position, target))
-  expect model.shortfall(build, limbs, target) == shortfalls.min()
-
-  shown = misses(build, limbs, target)
+  shown = model.shortfalls(build, limbs, target)
   for position in affordable {
-    other = misses(build, position, target)
+    other = model.shortfalls(build, position, target)
+    expect min(shown.0, shown.1) <= min(other.0, other.1)
     if other.0 <= shown.0 and other.1 <= shown.1 { expect other == shown }
   }
-}
-
-// How short a stretch and a swing fall. One that can't be tried is worse than any that can.
-fn misses(build: Build, limbs: Limbs, target: Hold) -> (Int, Int) {
-  (
-    model.stretch_shortfall(build, limbs, target) else Int.max_value(),
-    model.swing_shortfall(build, limbs, target) else Int.max_value(),
-  )
 }
 
 // Each reason has to name a real distance that's over a real limit, by just what the move is short.

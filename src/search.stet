@@ -229,9 +229,8 @@ fn limb_moves(side: Side, route: Route) -> List<Move> {
 
 fn Exploration.closest(self, build: Build, route: Route) -> Visit {
   affordable = @visits.filter(visit => visit.effort <= build.stamina)
-  affordable.min_by(
-    visit => gap.shortfall_cm(build, visit.pose, route.target()) else Int.max_value()
-  ) else panic("the start takes no effort")
+  affordable.min_by(visit => gap.shortfalls_cm(build, visit.pose, route.target()))
+    else panic("the start takes no effort")
 }
 
 fn Exploration.moves_to(self, end: Visit) -> List<Move> {

@@ -70,6 +70,6 @@ test "a hold that's out of reach is explained by limits that it's really over" (
 ) {
   route = drawn_route(seed)
   :out_of_reach(climb) = attempt(build, route) else return
-  shortfall = gap.shortfall_cm(build, climb.pose(), route.target()) else panic("there's no reason")
-  expect shortfall > 0
+  (shortfall, _) = gap.shortfalls_cm(build, climb.pose(), route.target())
+  expect 0 < shortfall < Int.max_value()
 }

@@ -63,11 +63,22 @@ test "a climber who nearly makes a stretch is shown their best swing too" {
   ]
 }
 
-test "a climber who hangs is told that they have no foot on" {
+test "a climber who hangs puts a foot back on, if there's anywhere to put it" {
   expect told(:springy, route_of([hold("f12", :jug), hold("f19", :jug)])) == """
     [10] start
     [ 7] SWING to f12 (jug)
+    [ 7] left foot to f6
     Stuck with both hands on f12: f19 is out of reach.
+    It's 325 cm from the left foot, with a reach of 200.
+    It's a swing of 175 cm, with a limit of 150.
+    """
+}
+
+test "a climber with nowhere to stand is told that they have no foot on" {
+  expect told(:springy, route_of([hold("k8", :jug), hold("k15", :jug)])) == """
+    [10] start
+    [ 7] SWING to k8 (jug)
+    Stuck with both hands on k8: k15 is out of reach.
     There's no foot on to stretch from.
     It's a swing of 175 cm, with a limit of 150.
     """
