@@ -92,6 +92,15 @@ test "help and quit work at every prompt of a duel" with scenarios {
   })
 }
 
+test "any kind of space around an answer is ignored" with scenarios {
+  space = each("\t", "\u{a0}", "\u{202f}", "\u{3000}")
+  answers = ["tall", "", "g9", "help", "quit"]
+  with_program(() => {
+    expect transcript("--seed 7", answers.map(answer => "{space}{answer}{space}\n").join(""))
+      == transcript("--seed 7", answers.join("\n"))
+  })
+}
+
 const readme: Str = embed "../README.md"
 
 test "the builds are printed with README.md's numbers" with scenarios {
