@@ -1,5 +1,6 @@
 // Asks the player for a line at a time.
 import io
+import unicode
 import ./body { Build }
 import ./help
 
@@ -12,7 +13,7 @@ pub fn ask(edit input: io.Reader, question: Str) -> Text {
   loop {
     Console.print(question)
     line = input.read_line() else fail Quit {}
-    answer = line.utf8_lossy().trim().lower_ascii()
+    answer = unicode.trim(line.utf8_lossy()).lower_ascii()
     match answer {
       "quit" => fail Quit {}
       "help" | "?" => Console.print("\n{help.rules()}\n")
