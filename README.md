@@ -82,6 +82,8 @@ sequence. It's proved that this check only ever refuses a move for lack of stami
   twelve whole duels line by line, one for each pair of builds, which between them end in every way.
   It keeps its own turns and score, and replays each sequence and fall in a plain model. For the
   options it asks the proved search.
+- That the duel follows those decisions: it plays the hold that was chosen, at the level that was
+  asked for, and a wall does end at the first hold that isn't matched.
 - That a climber who can't reach is shown as close as their stamina gets them, and the distances
   that explain it. These are compared with the model.
 - How many options easy and normal weigh, and the rest of what the computer prefers.
