@@ -5,6 +5,8 @@ SPEC.md is a short brief, so these are decided here until the owner says otherwi
 - **What is it to reach a hold?** One hand on it, climbing from the start with full stamina.
 - **May the rival skip holds?** Yes. That's the "other way" that the setter hopes isn't there.
 - **What if a player sets a hold that they can't climb?** It doesn't count, and they choose again.
+- **Should a hard rival look a turn ahead?** It doesn't. So it can miss a hold that the player matches but can't add to, which would win the wall. That's about one in eight of the turns on which it could win. With `--seed 556 --level hard` and `bendy`, `tall`, `g9`, it sets g10 where g13 wins. Looking ahead would make it harder to beat, and slower.
+- **May a wall be won with its first hold?** Yes. The first setter has a hold that stumps the other on up to a quarter of walls, depending on the builds: about 24% for tall against strong, and none in 200 for strong against springy. The alternative is a first hold that both have to be able to climb.
 
 ## Rules that must always hold
 1. A challenge counts only if its setter can climb it.

@@ -12,7 +12,8 @@ pub table Level | options_weighed: Size? {
   hard          | none
 }
 
-// The other climber can't match this challenge, or the rules let no hold follow it.
+// The other climber can't match this challenge, or the rules let no hold follow it. Whether they
+// could climb to one that does follow is a turn ahead, where the computer doesn't look.
 spec fn wins_outright(round: Round, option: Challenge) -> Bool {
   not can_climb(round.builds.of(round.setter.other()), option.climb.route)
     or every next: Spot { not may_follow(option.hold().spot, next) }
