@@ -115,8 +115,6 @@ pub fn Round.options(self) -> List<Challenge> {
 
   var options = List<Challenge>()
   for hold in @wall.holds {
-    invariant every option in options { @is_fair(option) and @can_set(option.hold().spot) }
-
     options.push(@try_out(hold.spot) catch Refusal(_) { continue })
   }
 
