@@ -1,12 +1,7 @@
 # Notes
 
 ## Open questions
-SPEC.md is a short brief, so these are decided here until the owner says otherwise.
-- **What is it to reach a hold?** One hand on it, climbing from the start with full stamina.
-- **May the rival skip holds?** Yes. That's the "other way" that the setter hopes isn't there.
-- **What if a player sets a hold that they can't climb?** It doesn't count, and they choose again.
-- **Should a hard rival look a turn ahead?** It doesn't. So it can miss a hold that the player matches but can't add to, which would win the wall. That's about one in eight of the turns on which it could win. With `--seed 556 --level hard` and `bendy`, `tall`, `g9`, it sets g10 where g13 wins. Looking ahead would make it harder to beat, and slower.
-- **May a wall be won with its first hold?** Yes. The first setter has a hold that stumps the other on up to a quarter of walls, depending on the builds: about 24% for tall against strong, and none in 200 for strong against springy. The alternative is a first hold that both have to be able to climb.
+- **Should a first hold count if the other climber matches it, but can't add to it?** It does, since both can climb it, and a hard rival chooses it. So a wall can still be won with its first hold, before the loser has made a choice. That's rare: none of 4,800 first walls had such a hold, over every pair of builds. One is j9 on wall 2 of `--seed 144`, against a bendy climber. Refusing these too would need a message of its own, and a rule for a wall that has no other first hold.
 
 ## Rules that must always hold
 1. A challenge counts only if its setter can climb it.
@@ -15,13 +10,17 @@ SPEC.md is a short brief, so these are decided here until the owner says otherwi
 4. The computer never sets a hold that it can't reach.
 5. Nobody is called stuck when there's a way up.
 6. The same seed and the same answers give the same duel.
+7. Nobody loses a wall by failing to match its first hold, which counts only if both climbers can climb it.
+8. Whoever opens a wall has a hold to set.
+9. A hard rival that has a hold which wins the wall before the player can set another sets such a hold.
 
 ## Other rules that a player would notice
+- To reach a hold is to get one hand on it, from the start and with full stamina.
+- A climber may skip holds.
 - The two climbers can't have the same build. The seed suggests the rival's, which Enter accepts.
 - The player sets first on wall 1. After that, the last wall's loser does.
-- Every wall has a first hold that any build can climb to.
 - Nothing is higher than the top row, so whoever sets a hold there wins the wall, even if it's matched.
-- A mistyped, misplaced or unclimbable hold is explained, and costs no turn.
+- A hold that's mistyped or doesn't count is explained, and costs no turn. If the player can't climb it, they're shown their own attempt alone. If it's a first hold that only their rival can't climb, they're shown the rival's.
 - A printed sequence is the least tiring, and of those the shortest. A climber who's too tired is shown on that sequence, up to the move that fails. One who can't reach is shown as close as their stamina gets them: where a stretch or a swing falls least short, and of those places where the other does.
-- The computer weighs one random option on easy, two on normal and all of them on hard. It prefers a hold that tops out or stumps the player, and then the one that leaves it furthest ahead on stamina. It doesn't look further ahead.
+- The computer weighs one random option on easy, two on normal and all of them on hard. It prefers a hold that tops out or stumps the player. Next, on hard alone, comes one that the player matches but can't add to. Then comes the one that leaves it furthest ahead on stamina. It looks no further, so it doesn't guard against the player's next hold, and it chooses within about a second.
 - Answers ignore case and the spaces around them. `quit` or the end of input exits with 0, input that can't be read with 1, and a wrong option with 2.
