@@ -35,6 +35,7 @@ The number in brackets is the stamina that's left after that line's moves.
 
 ## The rules
 - A new hold is higher than the last, and within 125 cm of it. Bolt holes are 25 cm apart.
+- A wall's first hold counts only if both climbers can climb it.
 - Whoever can't match a hold, or has none to set, loses the wall. The first to three walls wins.
 - Every climb starts with full stamina, both hands on f6, and feet on e1 and g1. It ends with a hand
   on the new hold. Hands use the route's holds. Feet use those too, and any chip.

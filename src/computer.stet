@@ -19,7 +19,7 @@ spec fn wins_outright(round: Round, option: Challenge) -> Bool {
     or every next: Spot { not may_follow(option.hold().spot, next) }
 }
 
-// Returns the challenge to set, or none if the setter can't climb to any hold.
+// Returns the challenge to set, or none if the setter has no hold to set.
 pub fn choose(round: Round, level: Level, edit rng: Rng) -> Challenge? {
   // The computer has climbed whatever it sets, in its own body and on the route as it stands.
   claim if result is some(choice) { round.is_fair(choice) and round.can_set(choice.hold().spot) }

@@ -1,28 +1,41 @@
 import ./fixtures { at, hold, wall_of }
-import ./round { Builds, Player }
+import ./round { Builds, Refusal }
 import ./wall { Hold, Spot, generate }
 
-fn chosen(holds: [Hold], level: Level, seed: Int) -> Spot? {
+const builds = Builds { human: :tall, computer: :springy }
+
+fn chosen_in(round: Round, level: Level, seed: Int) -> Spot? {
   var rng = random.new(seed)
-  round = Round(wall_of(holds), Builds { human: :tall, computer: :springy }, :computer)
   choose(round, level, edit rng)?.hold().spot
 }
 
+// The computer's choice of a second hold, after the player opens with one that's no help to anyone.
+fn chosen(holds: [Hold], level: Level, seed: Int) -> Spot? {
+  var round = Round(wall_of([hold("c7", :crimp)] + holds), builds, :human)
+  _ = round.set(at("c7")) catch Refusal(_) { panic("both can climb it") }
+  chosen_in(round, level, seed)
+}
+
+test "it never opens with a hold that stumps its rival" (level: Level, seed: Int) {
+  round = Round(wall_of([hold("e7", :jug), hold("f11", :jug)]), builds, :computer)
+  expect chosen_in(round, level, seed) == at("e7")
+}
+
 test "a hard computer never misses a hold that stumps its rival" (seed: Int) {
-  holds = [hold("e7", :jug), hold("g7", :crimp), hold("h8", :sloper), hold("f11", :jug)]
+  holds = [hold("e8", :jug), hold("g8", :crimp), hold("d9", :sloper), hold("f11", :jug)]
   expect chosen(holds, :hard, seed) == at("f11")
 }
 
 test "failing that, it picks the hold that costs its rival most" (seed: Int) {
   // The sloper takes a tall climber's stretch, but a springy one's swing.
-  expect chosen([hold("e7", :jug), hold("f9", :sloper)], :hard, seed) == at("e7")
+  expect chosen([hold("e8", :jug), hold("f9", :sloper)], :hard, seed) == at("e8")
 }
 
 // How many times in 600 the computer chooses each of three holds, from its worst to its best.
 fn tally(level: Level) -> List<Int> {
   ranked = [
     hold("f9", :jug),   // Only the computer has to swing.
-    hold("e7", :jug),   // Neither has to.
+    hold("e8", :jug),   // Neither has to.
     hold("f11", :jug),  // The player can't get there.
   ]
 
@@ -49,8 +62,8 @@ test "a hard computer sets the best option" { expect tally(:hard) == [0, 0, 600]
 
 test "a hard computer weighs every option, however many there are" (seed: Int) {
   var holds: List<Hold> = [hold("f11", :jug)]
-  for row in 7..=8 {
-    for column in 2..=8 { holds.push(Hold { spot: Spot { column, row }, grip: :jug }) }
+  for row in 8..=9 {
+    for column in 0..=6 { holds.push(Hold { spot: Spot { column, row }, grip: :jug }) }
   }
 
   expect chosen(holds, :hard, seed) == at("f11")
@@ -60,8 +73,8 @@ test "it gives up rather than set a hold that only its rival can reach" (level: 
   expect chosen([hold("f9", :crimp)], level, seed) is none
 }
 
-test "on a real wall, every hold that it chooses counts" (builds: Builds, level: Level, seed: Int) {
-  var rng = random.new(seed), round = Round(generate(seed, 1), builds, :computer)
+test "on a real wall, every hold that it chooses counts" (pair: Builds, level: Level, seed: Int) {
+  var rng = random.new(seed), round = Round(generate(seed, 1), pair, :computer)
   for _ in 0..2 {
     choice = choose(round, level, edit rng) else break
     expect round.set(choice.hold().spot).challenge.climb.pose() == choice.climb.pose()

@@ -63,6 +63,9 @@ fn play_round(edit input: io.Reader, edit round: Round, level: Level, edit rng: 
     }
   }
 
+  // Nobody loses a wall by failing to match its first hold.
+  claim if succeeds and result == :stuck { round.challenges.size >= 2 }
+
   loop {
     played = match round.setter {
       :human => human_turn(edit input, edit round)
@@ -149,6 +152,10 @@ fn show_refusal(round: Round, spot: Spot, refusal: Refusal) {
     :not_climbed(attempt) => {
       show_attempt("You ({round.builds.human.name}) try {name}:", attempt)
       Console.print("You can't climb it, so it doesn't count.")
+    }
+    :not_matched(attempt) => {
+      show_attempt("Your rival ({round.builds.computer.name}) tries {name}:", attempt)
+      Console.print("A wall's first hold has to be one that you can both climb.")
     }
   }
 }

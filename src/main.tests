@@ -152,6 +152,66 @@ test "a hold that the player can't climb doesn't count" with scenarios {
   })
 }
 
+// The holds that are named beside the rows of the output's pictures.
+fn marked_holds(output: Str) -> List<Text> {
+  labels = output.lines().filter_map(line => line.split('|').get(2)).join("")
+  labels.words().filter_map(word => word.strip_suffix(":")).map(name => "{name}")
+}
+
+test "a first hold that the rival can't climb isn't marked, and doesn't count" with scenarios {
+  with_program(() => {
+    output = transcript("--seed 1", "tall\nstrong\nf10\nb9\n")
+    [picture, refusal, turn, ..] =
+      output.split_text("Which hold do you set?\n").list() else panic("it didn't ask again")
+    expect marked_holds(picture) == ["b9", "c9", "f9", "d8", "j8", "c7", "d7", "e7"]
+    expect refusal == """
+      Your rival (strong) tries f10:
+        [10] start
+        [10] right foot off, left foot to i3
+        Stuck with both hands on f6: f10 is out of reach.
+        It's 191 cm from the left foot, with a reach of 190.
+        Nobody can catch a crimp in a swing.
+      A wall's first hold has to be one that you can both climb.
+
+      """
+    expect turn.starts_with("\nYou (tall) set b9 (jug), and climb it:\n")
+    expect turn.contains("  Got it, with 9 stamina to spare.\n\nYour rival (strong) sets ")
+  })
+}
+
+test "the same first hold counts against a rival who can climb it" with scenarios {
+  with_program(() => {
+    output = transcript("--seed 1", "tall\nspringy\nf10\n")
+    expect output.contains("|  f10: 7 left\n")
+    expect output.contains("\nYou (tall) set f10 (crimp), and climb it:\n")
+    expect output.contains("  Got it, with 7 stamina to spare.\n\nYour rival (springy) sets ")
+  })
+}
+
+test "a first hold that the player can't climb gets only their own attempt" with scenarios {
+  rival = each("tall", "bendy")  // One can climb it, and the other can't.
+  with_program(() => {
+    output = transcript("--seed 1", "strong\n{rival}\nf10\n")
+    [_, refusal, _] =
+      output.split_text("Which hold do you set?\n").list() else panic("it didn't ask again")
+    expect refusal.starts_with("You (strong) try f10:\n")
+    expect refusal.ends_with("You can't climb it, so it doesn't count.\n")
+    expect not refusal.contains("rival") and not refusal.contains("both climb")
+  })
+}
+
+test "the rival opens a wall with a hold that the player can match" with scenarios {
+  with_program(() => {
+    output = transcript("--seed 24 --level hard", "strong\nbendy\ne10\nk15\n\n")
+    (first, some(second)) = output.cut_text("======== Wall 2 ========\n") else panic("no wall 2")
+    expect first.contains("Your rival (bendy) sets i11 ")
+    expect first.contains("Your rival can't match k15. You take the wall!\n")
+    expect ["g10", "g8", "j7"].any(name => second.starts_with("\nYour rival (bendy) sets {name} "))
+    expect second.count("  Got it, with ") == 2
+    expect second.ends_with("Which hold do you set?\nYou untie and go home.\n")
+  })
+}
+
 test "whoever gets stuck loses the wall, and sets first on the next" with scenarios {
   with_program(() => {
     output = transcript("--seed 7", "tall\nspringy\ng9\ne14\n\n")
@@ -195,8 +255,8 @@ fn blind_answers(seed: Int) -> List<Text> {
 }
 
 // Plays a whole duel before the referee, and returns what was printed.
-fn refereed(seed: Int, level: Level, yours: Build, rivals: Build) -> Text {
-  answers = blind_answers(seed)
+fn refereed(seed: Int, level: Level, yours: Build, rivals: Build, opening: [Text] = []) -> Text {
+  answers = opening + blind_answers(seed)
   output = transcript(
     "--seed {seed} --level {level.name}",
     "{yours.name}\n{rivals.name}\n{answers.join("\n")}\n",
@@ -231,5 +291,11 @@ test "a referee agrees with every line of a duel, for each pair of builds" with 
     ]
 
     expect endings.filter(ending => not printed.contains(ending)) == []
+  })
+}
+
+test "the referee agrees with a duel whose first hold is refused" with scenarios {
+  with_program(() => {
+    expect refereed(1, :hard, :tall, :strong, ["f10"]).contains("that you can both climb")
   })
 }

@@ -38,7 +38,7 @@ pub fn check_duel(duel: Duel, transcript: Str) {
 fn Referee.check_wall(edit self, wall: Wall, do_you_start: Bool) -> Bool {
   var route = Route(wall), is_your_turn = do_you_start, is_matched = true
   while is_matched {
-    choices = options(@build_of(is_your_turn), wall, route)
+    choices = @options(is_your_turn, wall, route)
     if choices.is_empty() { break }
 
     hold = if is_your_turn {
@@ -79,10 +79,12 @@ fn stamina_left(build: Build, route: Route, hold: Hold) -> Int? {
   climb.stamina()
 }
 
-fn options(build: Build, wall: Wall, route: Route) -> List<Hold> {
+// A wall's first hold has to suit both climbers, and a later one just its setter.
+fn Referee.options(self, is_you: Bool, wall: Wall, route: Route) -> List<Hold> {
   last = route.target().spot
   near = wall.holds.filter(hold => hold.spot.row > last.row and whole_cm(hold.spot, last) <= 125)
-  near.filter(hold => stamina_left(build, route, hold) is not none)
+  climbers: List<Bool> = if route.holds.size == 1 { [true, false] } else { [is_you] }
+  near.filter(hold => climbers.all(who => stamina_left(@build_of(who), route, hold) is not none))
 }
 
 // The player's hold is the first option that they name. Each answer before it is refused.
@@ -111,6 +113,10 @@ fn Referee.check_refusal(edit self, wall: Wall, route: Route, spot: Spot) {
     @check_lines(["The new hold has to be higher than {last.name()}."])
   } else if cm > 125 {
     @check_lines(["{spot.name()} is {cm} cm from {last.name()}, and the limit is 125."])
+  } else if stamina_left(@duel.yours, route, hold) is not none {
+    @check_lines(["{@name_of(is_you: false)} tries {spot.name()}:"])
+    expect not @check_attempt(@duel.rivals, route.with_hold(hold))
+    @check_lines(["A wall's first hold has to be one that you can both climb."])
   } else {
     @check_lines(["{@name_of(is_you: true)} try {spot.name()}:"])
     expect not @check_attempt(@duel.yours, route.with_hold(hold))

@@ -32,7 +32,13 @@ pub type Challenge { pub readonly setter: Player, pub readonly climb: Climb }
 
 pub fn Challenge.hold(self) -> Hold { @climb.route.target() }
 
-pub type Refusal = no_hold | not_higher | too_far | not_climbed(Attempt)
+pub type Refusal =
+  | no_hold
+  | not_higher
+  | too_far
+  | not_climbed(Attempt)
+  // It would be the wall's first hold, and this is the other climber's attempt at it.
+  | not_matched(Attempt)
 
 pub type Round {
   pub readonly wall: Wall,
@@ -47,6 +53,10 @@ pub type Round {
     challenge.climb.build == @builds.of(challenge.setter)
       and challenge.climb.route.holds == @route.holds[..i + 2]
       and challenge.climb.route.chips == @route.chips
+  }
+  // Nobody is stumped by the first hold.
+  claim if @challenges.first() is some(opener) {
+    can_climb(@builds.human, opener.climb.route) and can_climb(@builds.computer, opener.climb.route)
   }
   // The route has only what's on this wall, and each hold is placed by the rules.
   claim @route.holds[0] == start_hold and @route.chips == @wall.chips
@@ -78,11 +88,16 @@ pub spec fn Round.is_fair(self, challenge: Challenge) -> Bool {
     and challenge.climb.route.chips == @route.chips
 }
 
-// The wall has a hold there that may come next, and the setter has a way up to it.
+// The wall has a hold there that may come next, and the setter has a way up to it. If it's the
+// first, so has the other climber.
 pub spec fn Round.can_set(self, spot: Spot) -> Bool {
   hold = @wall.holds.first_where(candidate => candidate.spot == spot) else return false
+  route = Route { holds: @route.holds + [hold], chips: @wall.chips }
   may_follow(@route.holds[@route.holds.size - 1].spot, spot)
-    and can_climb(@builds.of(@setter), Route { holds: @route.holds + [hold], chips: @wall.chips })
+    and can_climb(@builds.of(@setter), route)
+    and if @route.holds.size == 1 {
+      can_climb(@builds.human, route) and can_climb(@builds.computer, route)
+    }
 }
 
 pub spec fn Round.has_no_hold_to_set(self) -> Bool {
@@ -99,6 +114,11 @@ pub fn Round.try_out(self, spot: Spot) -> Challenge {
 
   tried = attempt(@builds.of(@setter), @route.with_hold(hold))
   :finished(climb) = tried else fail Refusal.not_climbed(tried)
+  if @challenges.is_empty() {
+    answer = attempt(@builds.of(@setter.other()), climb.route)
+    if answer is not :finished(_) { fail Refusal.not_matched(answer) }
+  }
+
   Challenge { setter: @setter, climb }
 }
 
@@ -124,7 +144,7 @@ pub fn Round.options(self) -> List<Challenge> {
 // A challenge, and the other climber's answer to it. An answer that isn't finished loses the round.
 pub data Turn { challenge: Challenge, answer: Attempt }
 
-// Adds a hold to the route, if the setter can climb to it, and passes the turn.
+// Adds a hold to the route, if it counts, and passes the turn.
 pub fn Round.set(edit self, spot: Spot) -> Turn {
   claim succeeds == (old self).can_set(spot)
   claim if fails { identical(self, old self) }

@@ -6,6 +6,7 @@ const builds = Builds { human: :tall, computer: :springy }
 // From the start's chips, only a tall climber reaches f9, and only a springy one swings to f11.
 const small_wall = wall_of([
   hold("c6", :jug),
+  hold("c7", :crimp),
   hold("e7", :jug),
   hold("f9", :crimp),
   hold("f11", :jug),
@@ -20,8 +21,22 @@ test "a hold that both can climb stays on, and the turn passes" {
   expect round.setter == :computer and round.route.target() == hold("e7", :jug)
 }
 
-test "each build has a hold that stumps the other" {
-  var first = Round(small_wall, builds, :human), second = Round(small_wall, builds, :computer)
+// A round in which this setter has the second turn. The first hold is no help to anyone.
+fn opened(setter: Player) -> Round {
+  var round = Round(small_wall, builds, setter.other())
+  _ = round.set(at("c7")) catch Refusal(_) { panic("both can climb it") }
+  round
+}
+
+test "a first hold that the other climber can't climb doesn't count" {
+  (setter, name) = each((Player.human, "f9"), (Player.computer, "f11"))
+  var round = Round(small_wall, builds, setter)
+  expect round.set(at(name)) fails :not_matched(:out_of_reach(_))
+  expect round.setter == setter and round.route.holds.size == 1
+}
+
+test "from the second hold on, each build has a hold that stumps the other" {
+  var first = opened(:human), second = opened(:computer)
   expect first.set(at("f9")).answer is :out_of_reach(_)
   expect second.set(at("f11")).answer is :out_of_reach(_)
 }
@@ -39,12 +54,18 @@ test "a new hold is above the last, and near it" {
   expect round.set(at("f12")) fails :too_far
 }
 
-test "the options are the holds that the setter can climb" {
-  expect Round(small_wall, builds, :human).options().map(option => option.hold().spot.name())
-    == ["e7", "f9"]
-  expect Round(small_wall, builds, :computer).options().map(option => option.hold().spot.name())
-    == ["e7", "f11"]
+fn option_names(round: Round) -> List<Text> {
+  round.options().map(option => option.hold().spot.name())
+}
+
+test "the options for a first hold are those that both can climb" {
+  expect option_names(Round(small_wall, builds, each(Player.all))) == ["c7", "e7"]
   expect Round(wall_of([]), builds, :human).options().is_empty()
+}
+
+test "after that, they're the holds that the setter can climb" {
+  expect option_names(opened(:human)) == ["f9"]
+  expect option_names(opened(:computer)) == ["f11"]
 }
 
 test "a hold on the top row is an option, and leaves none after it" {
@@ -58,7 +79,7 @@ test "a hold on the top row is an option, and leaves none after it" {
   expect round.options().is_empty()
 }
 
-test "whoever sets first has a hold to set" (build: Build, seed: Int, number: Int) {
-  round = Round(generate(seed, number), Builds { human: build, computer: :tall }, :human)
+test "whoever sets first has a hold to set" (pair: Builds, setter: Player, seed: Int, number: Int) {
+  round = Round(generate(seed, number), pair, setter)
   expect round.options().any(option => option.hold().spot.row == 7)
 }
