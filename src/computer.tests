@@ -28,7 +28,28 @@ test "a hard computer never misses a hold that stumps its rival" (seed: Int) {
 
 test "failing that, it picks the hold that costs its rival most" (seed: Int) {
   // The sloper takes a tall climber's stretch, but a springy one's swing.
-  expect chosen([hold("e8", :jug), hold("f9", :sloper)], :hard, seed) == at("e8")
+  // Either can be followed, by f9 or by f12.
+  holds = [hold("e8", :jug), hold("f9", :sloper), hold("f12", :jug)]
+  expect chosen(holds, :hard, seed) == at("e8")
+}
+
+// Nothing can follow f9, though it's the worse hold for the computer's stamina.
+const with_a_dead_end = [hold("e8", :jug), hold("f9", :jug)]
+
+test "only a hard computer sees that its rival couldn't add to a hold" (seed: Int) {
+  expect chosen(with_a_dead_end, :hard, seed) == at("f9")
+  expect chosen(with_a_dead_end, :normal, seed) == at("e8")
+}
+
+test "a hold that follows is only a way on if the rival can climb to it" (seed: Int) {
+  // From f9, a tall climber gets to the jug, but not to the crimp.
+  expect chosen(with_a_dead_end + [hold("f12", :jug)], :hard, seed) == at("e8")
+  expect chosen(with_a_dead_end + [hold("f12", :crimp)], :hard, seed) == at("f9")
+}
+
+test "a hard computer would rather stump its rival than leave them no hold" (seed: Int) {
+  // Nothing follows g9, which is too far from b11.
+  expect chosen([hold("g9", :jug), hold("b11", :jug)], :hard, seed) == at("b11")
 }
 
 // How many times in 600 the computer chooses each of three holds, from its worst to its best.

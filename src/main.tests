@@ -238,6 +238,23 @@ test "a hard rival who can top out does" with scenarios {
   })
 }
 
+test "a hard rival sets a hold that the player matches, but can't add to" with scenarios {
+  with_program(() => {
+    output = transcript("--seed 556 --level hard", "bendy\ntall\ng9\n")
+    (_, some(turn)) = output.cut_text("Your rival (tall) sets g13 ") else panic("it didn't set g13")
+    expect turn.count("  Got it, with ") == 2
+    expect turn.contains("\nYou can't climb to any new hold. Your rival takes the wall.\n")
+  })
+}
+
+test "a hard rival stumps the player, rather than leave them no hold to set" with scenarios {
+  with_program(() => {
+    output = transcript("--seed 9 --level hard", "tall\nspringy\nd10\n")
+    expect output.contains("\nYour rival (springy) sets a14 ")
+    expect output.contains("\nYou can't match a14. Your rival takes the wall.\n")
+  })
+}
+
 // A player who names every spot above the start, in a new order each time, until the duel is over.
 fn blind_answers(seed: Int) -> List<Text> {
   var rng = random.new(seed), names = List<Text>(), answers = List<Text>()

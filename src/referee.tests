@@ -44,7 +44,7 @@ fn Referee.check_wall(edit self, wall: Wall, do_you_start: Bool) -> Bool {
     hold = if is_your_turn {
       @your_hold(wall, route, choices)
     } else {
-      @rivals_hold(route, choices)
+      @rivals_hold(wall, route, choices)
     }
 
     route.holds.push(hold)
@@ -124,7 +124,7 @@ fn Referee.check_refusal(edit self, wall: Wall, route: Route, spot: Spot) {
   }
 }
 
-fn Referee.rivals_hold(edit self, route: Route, choices: [Hold]) -> Hold {
+fn Referee.rivals_hold(edit self, wall: Wall, route: Route, choices: [Hold]) -> Hold {
   @check_lines([""])
   heading = @take_lines(1)[0]
   chosen = choices.find_where(
@@ -132,7 +132,7 @@ fn Referee.rivals_hold(edit self, route: Route, choices: [Hold]) -> Hold {
   ) else panic("the rival should set one of its options, but: {heading}")
 
   // Its choice is at least as good as each of the options that it weighed.
-  leads = choices.map(hold => @rivals_lead(route, hold))
+  leads = choices.map(hold => @rivals_lead(wall, route, hold))
   weighed = match @duel.level {
     :easy => 1
     :normal => min(2, choices.size)
@@ -143,10 +143,15 @@ fn Referee.rivals_hold(edit self, route: Route, choices: [Hold]) -> Hold {
   choices[chosen]
 }
 
-// No lead in stamina is as good as winning the wall, by topping out or stumping the player.
-fn Referee.rivals_lead(self, route: Route, hold: Hold) -> Int {
+// No lead in stamina is as good as winning the wall, by topping out or stumping the player. On
+// hard, the next best is to leave them no hold to set.
+fn Referee.rivals_lead(self, wall: Wall, route: Route, hold: Hold) -> Int {
   if hold.spot.row == 20 { return Int.max_value() }
   yours = stamina_left(@duel.yours, route, hold) else return Int.max_value()
+  if @duel.level == :hard and @options(is_you: true, wall, route.with_hold(hold)).is_empty() {
+    return Int.max_value() - 1
+  }
+
   (stamina_left(@duel.rivals, route, hold) else panic("it's an option")) - yours
 }
 

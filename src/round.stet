@@ -88,15 +88,18 @@ pub spec fn Round.is_fair(self, challenge: Challenge) -> Bool {
     and challenge.climb.route.chips == @route.chips
 }
 
-// The wall has a hold there that may come next, and the setter has a way up to it. If it's the
-// first, so has the other climber.
+// The wall has a hold there that may come next on the route, and the build has a way up to it.
+pub spec fn can_add(wall: Wall, build: Build, route: Route, spot: Spot) -> Bool {
+  hold = wall.holds.first_where(candidate => candidate.spot == spot) else return false
+  may_follow(route.holds[route.holds.size - 1].spot, spot)
+    and can_climb(build, Route { holds: route.holds + [hold], chips: wall.chips })
+}
+
+// The setter can add it, and if it's the wall's first hold, so can the other climber.
 pub spec fn Round.can_set(self, spot: Spot) -> Bool {
-  hold = @wall.holds.first_where(candidate => candidate.spot == spot) else return false
-  route = Route { holds: @route.holds + [hold], chips: @wall.chips }
-  may_follow(@route.holds[@route.holds.size - 1].spot, spot)
-    and can_climb(@builds.of(@setter), route)
+  can_add(@wall, @builds.of(@setter), @route, spot)
     and if @route.holds.size == 1 {
-      can_climb(@builds.human, route) and can_climb(@builds.computer, route)
+      can_add(@wall, @builds.human, @route, spot) and can_add(@wall, @builds.computer, @route, spot)
     }
 }
 
@@ -141,6 +144,30 @@ pub fn Round.options(self) -> List<Challenge> {
   options
 }
 
+// This stops at the first option that it finds, so it's much quicker than listing them.
+pub fn Round.has_an_option(self) -> Bool {
+  claim result == not @has_no_hold_to_set()
+
+  for hold in @wall.holds {
+    _ = @try_out(hold.spot) catch Refusal(_) { continue }
+    return true
+  }
+
+  false
+}
+
+// The round as it would be with this challenge on the route, and the turn passed.
+pub fn Round.after(take self, challenge: Challenge) -> Round {
+  proved require @is_fair(challenge) and @can_set(challenge.hold().spot)
+
+  Round {
+    ..self,
+    route: challenge.climb.route,
+    setter: @setter.other(),
+    challenges: @challenges + [challenge],
+  }
+}
+
 // A challenge, and the other climber's answer to it. An answer that isn't finished loses the round.
 pub data Turn { challenge: Challenge, answer: Attempt }
 
@@ -166,8 +193,6 @@ pub fn Round.set(edit self, spot: Spot) -> Turn {
   }
 
   challenge = @try_out(spot)
-  @route = challenge.climb.route
-  @challenges.push(challenge)
-  @setter = @setter.other()
+  self = @after(challenge)
   Turn { challenge, answer: attempt(@builds.of(@setter), @route) }
 }
