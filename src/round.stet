@@ -80,12 +80,14 @@ fn Round.misplacement(self, spot: Spot) -> Refusal? {
   none
 }
 
-// The challenge was climbed in the setter's own body, with this route and just one hold more.
+// The challenge was climbed in the setter's own body, with this route and just one more of the
+// wall's holds.
 pub spec fn Round.is_fair(self, challenge: Challenge) -> Bool {
   challenge.setter == @setter
     and challenge.climb.build == @builds.of(@setter)
     and challenge.climb.route.holds == @route.holds + [challenge.hold()]
     and challenge.climb.route.chips == @route.chips
+    and @wall.holds.first_where(hold => hold.spot == challenge.hold().spot) == challenge.hold()
 }
 
 // The wall has a hold there that may come next on the route, and the build has a way up to it.
@@ -137,7 +139,13 @@ pub fn Round.options(self) -> List<Challenge> {
   }
 
   var options = List<Challenge>()
-  for hold in @wall.holds {
+  for index, hold in @wall.holds {
+    invariant every tried in @wall.holds[..index] {
+      if @can_set(tried.spot) {
+        any option in options { option.hold().spot == tried.spot }
+      }
+    }
+
     options.push(@try_out(hold.spot) catch Refusal(_) { continue })
   }
 
