@@ -4,7 +4,7 @@ import random { Rng }
 import ./computer { Level }
 import ./picture
 import ./prompt
-import ./round { Builds, Player, Refusal, Round, Turn, max_gap_cm }
+import ./round { Builds, Player, Refusal, Round, Turn, max_gap_cm, opener_has_a_hold }
 import ./rulebook { can_climb }
 import ./search { Attempt }
 import ./story
@@ -17,6 +17,9 @@ type Ending = stuck | no_hold_to_set
 
 pub fn play(edit input: io.Reader, seed: Int, builds: Builds, level: Level, edit rng: Rng) {
   claim before play_round(_, next, _, _) { next.builds == builds and next.challenges.is_empty() }
+
+  // Whoever opens a wall has a hold to set.
+  claim before play_round(_, next, _, _) { not next.has_no_hold_to_set() }
 
   // The player sets first on wall 1. After that, the last wall's loser does.
   claim before play_round(_, next, _, _) {
@@ -34,6 +37,7 @@ pub fn play(edit input: io.Reader, seed: Int, builds: Builds, level: Level, edit
     Console.print("\n======== Wall {number} ========")
 
     var round = Round(wall.generate(seed, number), builds, first_setter)
+    proof opener_has_a_hold(round)
     ending = play_round(edit input, edit round, level, edit rng)
     winners.push(round.setter.other())
     first_setter = round.setter

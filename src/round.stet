@@ -3,9 +3,9 @@
 import ./body { Build }
 import ./climb { Climb }
 import ./route { Route }
-import ./rulebook { can_climb, may_follow }
+import ./rulebook { can_climb, may_follow, anyone_climbs_an_easy_opener }
 import ./search { Attempt, attempt }
-import ./wall { Hold, Spot, Wall, start_hold }
+import ./wall { Hold, Spot, Wall, has_easy_opener, start_hold }
 
 // A new hold is at most this far from the one before.
 pub const max_gap_cm: u8 = 125
@@ -71,6 +71,22 @@ pub fn Round.new(wall: Wall, builds: Builds, setter: Player) -> Round {
   claim result.challenges.is_empty()
 
   Round { wall, builds, route: Route(wall), setter }
+}
+
+// Both climbers can climb an easy opener, whatever their builds, so either can set it.
+pub proof fn opener_has_a_hold(round: Round) {
+  require round.challenges.is_empty() and has_easy_opener(round.wall.holds)
+  claim not round.has_no_hold_to_set()
+
+  if round.wall.holds.first_where(hold => hold.spot.row == 7 and 3 <= hold.spot.column <= 7)
+      is some(easy) {
+    if round.wall.holds.first_where(hold => hold.spot == easy.spot) is some(opener) {
+      route = Route { holds: round.route.holds + [opener], chips: round.wall.chips }
+      anyone_climbs_an_easy_opener(round.builds.human, route)
+      anyone_climbs_an_easy_opener(round.builds.computer, route)
+      prove round.can_set(opener.spot)
+    }
+  }
 }
 
 fn Round.misplacement(self, spot: Spot) -> Refusal? {

@@ -172,3 +172,18 @@ pub spec fn begins_a_way_up(build: Build, route: Route, moves: [Move], total: In
     is_way_up(build, route, way) and total_price(build, way) == total and moves.is_prefix_of(way)
   }
 }
+
+// It takes one move of the nearer hand.
+pub proof fn anyone_climbs_an_easy_opener(build: Build, route: Route) {
+  spec opener = route.holds[route.holds.size - 1]
+
+  require opener.spot.row == 7 and 3 <= opener.spot.column <= 7
+
+  claim can_climb(build, route)
+
+  spec move = Move.hand(if opener.spot.column < 5 { :left } else { :right }, opener)
+  prove is_allowed(build, route, start_pose, move)
+  prove price(build, start_pose, move) <= build.stamina
+  spec way: List<Move> = [move]
+  prove is_way_up(build, route, way) and total_price(build, way) <= build.stamina
+}

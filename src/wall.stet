@@ -72,15 +72,25 @@ pub fn Wall.hold_at(self, spot: Spot) -> Hold? { @holds.first_where(hold => hold
 // Each wall has a hold this close to the start, so that nobody loses before their first move.
 fn is_easy_opener(spot: Spot) -> Bool { spot.is_within(60, start_hold.spot) }
 
+// There's a hold in the row above the start, at most two columns to either side.
+pub spec fn has_easy_opener(holds: [Hold]) -> Bool {
+  any hold in holds { hold.spot.row == 7 and 3 <= hold.spot.column <= 7 }
+}
+
 // Returns one of a seed's walls. The holds are in order, from the bottom up and then left to right.
 pub fn generate(seed: Int, number: Int) -> Wall {
+  claim has_easy_opener(result.holds)
+
   var rng = random.stream(seed, number)
   var wall = Wall { holds: [start_hold], chips: [left_start_chip, right_start_chip] }
 
   for row in 2..=row_count {
+    invariant if row > 7 { has_easy_opener(wall.holds) }
+
     var free = List.filled_by(column_count, column => Spot { column, row })
     free.retain(spot => spot != start_hold.spot)
     rng.shuffle(edit free)
+    prove every spot in free { spot.row == row }
 
     if row == start_hold.spot.row + 1 {
       opener = free.find_where(is_easy_opener) else panic("the row has every column")
@@ -88,7 +98,13 @@ pub fn generate(seed: Int, number: Int) -> Wall {
     }
 
     if row > start_hold.spot.row {
-      for _ in 0..holds_per_row {
+      for placed in 0..holds_per_row {
+        invariant if row == 7 and placed == 0 {
+          free.size > 0 and free[0].row == 7 and 3 <= free[0].column <= 7
+        } else {
+          has_easy_opener(wall.holds)
+        }
+
         grip = Grip.all[rng.below(Grip.all.size)]
         wall.holds.push(Hold { spot: free.remove(0), grip })
       }
