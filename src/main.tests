@@ -92,6 +92,36 @@ test "help and quit work at every prompt of a duel" with scenarios {
   })
 }
 
+test "before the first wall, wall says that there's none yet" with scenarios {
+  with_program(() => {
+    output = transcript("--seed 1", "wall\ntall\nwall\nstrong\n")
+    expect output.contains("""
+      Choose your build: tall, springy, strong, bendy.
+      There's no wall yet.
+      Choose your build: tall, springy, strong, bendy.
+      Choose your rival's build: springy, strong, bendy. Or press Enter for bendy.
+      There's no wall yet.
+      Choose your rival's build: springy, strong, bendy. Or press Enter for bendy.
+      You're tall, and your rival is strong. The first to 3 walls wins.
+      """)
+    expect marked_holds(output) == ["b9", "c9", "f9", "d8", "j8", "c7", "d7", "e7"]
+  })
+}
+
+test "between walls, wall shows the finished one again" with scenarios {
+  with_program(() => {
+    output = transcript("--seed 9 --level hard", "tall\nspringy\nd10\nwall\n\n")
+    [first, again, second] =
+      output.split_text("Press Enter for wall 2.\n").list() else panic("it didn't ask again")
+    expect first.contains("{again}You can't match a14. ")
+    route_rows = again.lines().filter(line => line.contains("|") and line.contains("["))
+    expect route_rows.map(line => (line[..3], line.find('[')))
+      == [(" 14", some(5)), (" 10", some(14)), ("  6", some(20))]
+    expect not again.contains("(")
+    expect second.starts_with("\n======== Wall 2 ========\n")
+  })
+}
+
 test "any kind of space around an answer is ignored" with scenarios {
   space = each("\t", "\u{a0}", "\u{202f}", "\u{3000}")
   answers = ["tall", "", "g9", "help", "quit"]
