@@ -122,6 +122,46 @@ test "between walls, wall shows the finished one again" with scenarios {
   })
 }
 
+// What a word that help offers should print, after this much of a duel.
+fn reply_to(word: Str, so_far: Str) -> Text {
+  match word {
+    "help" => "\n{help.rules()}\n\n"
+    "builds" => "\n{help.builds()}\n\n"
+    "wall" => so_far.split_text("\n\n")
+        .filter(block => block.starts_with(" 20 |"))
+        .last()
+        .map(picture => "\n{picture}\n\n")
+      else "There's no wall yet.\n"
+    else => panic("help offers {word}, so this test has to say what it does")
+  }
+}
+
+test "every word that help offers works at every prompt, and uses up no answer" with scenarios {
+  set_time_limit(120s)
+  (_, some(offered)) = help.rules().cut_text("Or: ") else panic("help offers nothing")
+  word = each(offered.trim_suffix(".").split_text(", ").list())
+
+  // These go through each kind of question, both as it's first asked and after a mistake.
+  answers = ["short", "tall", "tall", "springy", "zz", "g9", "a1", "e14", ""]
+  lines = answers.map(answer => "{answer}\n")
+  with_program(() => {
+    plain = transcript("--seed 7", lines.join(""))
+    for count in 0..=lines.size {
+      before = lines[..count].join("")
+      stopped = transcript("--seed 7", before)
+      so_far = stopped.trim_suffix("You untie and go home.\n")
+      question = so_far.lines().last() else panic("it asked nothing")
+
+      output = transcript("--seed 7", "{before}{word}\n{lines[count..].join("")}")
+      if word == "quit" {
+        expect output == stopped
+      } else {
+        expect output == "{so_far}{reply_to(word, so_far)}{question}\n{plain[so_far.size..]}"
+      }
+    }
+  })
+}
+
 test "any kind of space around an answer is ignored" with scenarios {
   space = each("\t", "\u{a0}", "\u{202f}", "\u{3000}")
   answers = ["tall", "", "g9", "help", "quit"]
