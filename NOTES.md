@@ -13,6 +13,7 @@
 7. Nobody loses a wall by failing to match its first hold, which counts only if both climbers can climb it.
 8. Whoever opens a wall has a hold to set.
 9. A hard rival that has a hold which wins the wall before the player can set another sets such a hold.
+10. Every word that `help` offers works at every prompt, and never uses up the player's answer.
 
 ## Other rules that a player would notice
 - To reach a hold is to get one hand on it, from the start and with full stamina.
@@ -23,4 +24,5 @@
 - A hold that's mistyped or doesn't count is explained, and costs no turn. If the player can't climb it, they're shown their own attempt alone. If it's a first hold that only their rival can't climb, they're shown the rival's.
 - A printed sequence is the least tiring, and of those the shortest. A climber who's too tired is shown on that sequence, up to the move that fails. One who can't reach is shown as close as their stamina gets them: where a stretch or a swing falls least short, and of those places where the other does.
 - The computer weighs one random option on easy, two on normal and all of them on hard. It prefers a hold that tops out or stumps the player. Next, on hard alone, comes one that the player matches but can't add to. Then comes the one that leaves it furthest ahead on stamina. It looks no further, so it doesn't guard against the player's next hold, and it chooses within about a second.
+- `wall` shows the wall that's being played, or between walls the one that has just finished. Before the first, it says that there's none yet.
 - Answers ignore case and the spaces around them. `quit` or the end of input exits with 0, input that can't be read with 1, and a wrong option with 2.

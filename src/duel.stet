@@ -30,10 +30,13 @@ pub fn play(edit input: io.Reader, seed: Int, builds: Builds, level: Level, edit
     }
   }
 
-  var winners = List<Player>(), first_setter = Player.human
+  var winners = List<Player>(), first_setter = Player.human, finished_view: Text? = none
   while Player.all.all(player => wins(winners, player) < walls_to_win) {
     number = winners.size + 1
-    if number > 1 { _ = prompt.ask(edit input, "Press Enter for wall {number}.") }
+    if number > 1 {
+      _ = prompt.ask(edit input, "Press Enter for wall {number}.", finished_view)
+    }
+
     Console.print("\n======== Wall {number} ========")
 
     var round = Round(wall.generate(seed, number), builds, first_setter)
@@ -42,7 +45,9 @@ pub fn play(edit input: io.Reader, seed: Int, builds: Builds, level: Level, edit
     winners.push(round.setter.other())
     first_setter = round.setter
 
-    Console.print("\n{picture.draw(round, [])}\n\n{verdict(round, ending)}")
+    view = "\n{picture.draw(round, [])}\n"
+    finished_view = view
+    Console.print("{view}\n{verdict(round, ending)}")
     Console.print("Score: you {wins(winners, :human)}, rival {wins(winners, :computer)}.")
   }
 
@@ -103,10 +108,8 @@ fn human_turn(edit input: io.Reader, edit round: Round) -> Turn? {
   Console.print(view)
 
   loop {
-    answer = prompt.ask(edit input, "Which hold do you set?")
-    if answer == "wall" {
-      Console.print(view)
-    } else if parse_spot(answer) is some(spot) {
+    answer = prompt.ask(edit input, "Which hold do you set?", view)
+    if parse_spot(answer) is some(spot) {
       return round.set(spot) catch Refusal(refusal) {
         show_refusal(round, spot, refusal)
         continue

@@ -8,8 +8,8 @@ import ./help
 pub data Quit {}
 
 // Returns the answer, trimmed and in lower case. What may be typed at any prompt is dealt with
-// here.
-pub fn ask(edit input: io.Reader, question: Str) -> Text {
+// here. The view is what "wall" shows, and is none before the first wall.
+pub fn ask(edit input: io.Reader, question: Str, view: Str?) -> Text {
   loop {
     Console.print(question)
     line = input.read_line() else fail Quit {}
@@ -18,6 +18,7 @@ pub fn ask(edit input: io.Reader, question: Str) -> Text {
       "quit" => fail Quit {}
       "help" | "?" => Console.print("\n{help.rules()}\n")
       "builds" => Console.print("\n{help.builds()}\n")
+      "wall" => Console.print(view else "There's no wall yet.")
       else => return answer
     }
   }
@@ -30,7 +31,7 @@ pub fn ask_build(edit input: io.Reader, whose: Str, choices: [Build], default: B
   names = choices.map(build => build.name).join(", ")
   hint = default.map(build => " Or press Enter for {build.name}.") else ""
   loop {
-    answer = ask(edit input, "Choose {whose} build: {names}.{hint}")
+    answer = ask(edit input, "Choose {whose} build: {names}.{hint}", view: none)
     if answer.is_empty() and default is some(build) { return build }
     if choices.first_where(build => build.name == answer) is some(build) { return build }
     Console.print("That isn't one of the choices.")
