@@ -173,6 +173,17 @@ test "any kind of space around an answer is ignored" with scenarios {
 
 const readme: Str = embed "../README.md"
 
+fn on_one_line(text: Str) -> Text { text.words().list().join(" ") }
+
+test "help gives the rules on crossing, the top row and the first hold" with scenarios {
+  rule = each(
+    "Hands may cross by one column, and feet not at all.",
+    "A hold on the top row wins the wall, even if it's matched.",
+    "A wall's first hold has to be one that you can both climb.",
+  )
+  with_program(() => { expect on_one_line(transcript("", "help\n")).contains(rule) })
+}
+
 test "the builds are printed with README.md's numbers" with scenarios {
   name = each("build", "tall", "springy", "strong", "bendy")
   rows =
