@@ -2,7 +2,7 @@
 
 A climbing duel between differently built bodies, played a line at a time in a terminal. You and a
 computer climber take turns to add a hold to a route. Set one that you can climb to, and hope that
-your rival can't find another way.
+your rival can't find another way. The first to three walls wins.
 
     stet build
     tmp/main                          # a fresh seed, which it prints
@@ -34,18 +34,24 @@ or `quit`. With `--seed 7`, answer `tall`, `springy`, `g9` and `e14`, and you lo
 The number in brackets is the stamina that's left after that line's moves.
 
 ## The rules
-- A new hold is higher than the last, and within 125 cm of it. Bolt holes are 25 cm apart.
-- A wall's first hold counts only if both climbers can climb it.
-- Whoever can't match a hold, or has none to set, loses the wall. The first to three walls wins.
-- Every climb starts with full stamina, both hands on f6, and feet on e1 and g1. It ends with a hand
-  on the new hold. Hands use the route's holds. Feet use those too, and any chip.
-- One limb moves at a time. Feet move for free, and may hang. A hand costs stamina by the hold's
-  kind, and 1 more with a foot off. It can't move with both feet off.
-- In a swing, both hands fly to one jug or sloper, and both feet come off. It costs the hold's
+- You and your rival take turns to add a hold to the route. It has to be higher than the last, and
+  within 125 cm of it. Bolt holes are 25 cm apart.
+- The setter climbs to it first, or it doesn't count. Then the other climber tries, by any way they
+  can find. Whoever gets stuck, or has no hold to set, loses the wall.
+- A wall's first hold has to be one that you can both climb.
+- A hold on the top row wins the wall, even if it's matched.
+- Every climb starts on f6 with full stamina, and ends with a hand on the new hold. Hands use the
+  route's holds. Feet use those too, and any chip.
+- One limb moves at a time. Feet move for free. A hand costs stamina by the hold's kind, and 1 more
+  with a foot off. It can't move with both feet off.
+- In a swing, both hands fly to a jug or a sloper, and both feet come off. It costs the hold's
   stamina, and the build's "+swing" on top.
-- Hands stay within the *span* of each other, and feet within the *stride*. Each foot is within the
-  *reach* of each hand, and at least the *tuck* below it. In a swing, neither hand travels more than
-  the *swing*. Hands may cross by one column, and feet not at all.
+- Hands may cross by one column, and feet not at all.
+
+## The builds
+A body starts with both hands on f6, and its feet on e1 and g1. A foot may also hang. Hands stay
+within the *span* of each other, and feet within the *stride*. Each foot is within the *reach* of
+each hand, and at least the *tuck* below it. In a swing, neither hand travels more than the *swing*.
 
 | Build   | Span | Reach | Stride | Tuck | Swing | Stamina | Jug | Sloper | Crimp | +Swing |
 |---------|-----:|------:|-------:|-----:|------:|--------:|----:|-------:|------:|-------:|

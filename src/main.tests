@@ -184,6 +184,17 @@ test "help gives the rules on crossing, the top row and the first hold" with sce
   with_program(() => { expect on_one_line(transcript("", "help\n")).contains(rule) })
 }
 
+test "help gives every rule that README.md lists" with scenarios {
+  section = readme.split_text("\n\n").first_where(block => block.starts_with("## The rules\n"))
+    else panic("README.md has no rules")
+  listed = on_one_line(section.trim_prefix("## The rules").replace("\n- ", " "))
+  rules = listed.trim_suffix(".").split_text(". ").list()
+  with_program(() => {
+    printed = on_one_line(transcript("", "help\n"))
+    expect rules.filter(rule => not printed.contains("{rule}.")) == []
+  })
+}
+
 test "the builds are printed with README.md's numbers" with scenarios {
   name = each("build", "tall", "springy", "strong", "bendy")
   rows =
