@@ -20,7 +20,6 @@
 - A climber may skip holds.
 - The two climbers can't have the same build. The seed suggests the rival's, which Enter accepts.
 - The player sets first on wall 1. After that, the last wall's loser does.
-- Nothing is higher than the top row, so whoever sets a hold there wins the wall, even if it's matched.
 - A hold that's mistyped or doesn't count is explained, and costs no turn. If the player can't climb it, they're shown their own attempt alone. If it's a first hold that only their rival can't climb, they're shown the rival's.
 - A printed sequence is the least tiring, and of those the shortest. A climber who's too tired is shown on that sequence, up to the move that fails. One who can't reach is shown as close as their stamina gets them: where a stretch or a swing falls least short, and of those places where the other does.
 - The computer weighs one random option on easy, two on normal and all of them on hard. It prefers a hold that tops out or stumps the player. Next, on hard alone, comes one that the player matches but can't add to. Then comes the one that leaves it furthest ahead on stamina. It looks no further, so it doesn't guard against the player's next hold, and it chooses within about a second.

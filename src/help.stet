@@ -46,12 +46,16 @@ pub fn rules() -> Text {
     The setter climbs to it first, or it doesn't count. Then the other climber
     tries, by any way they can find. Whoever gets stuck, or has no hold to set,
     loses the wall.
+    A wall's first hold has to be one that you can both climb.
+    A hold on the top row wins the wall, even if it's matched.
 
     Every climb starts on {start_hold.spot.name()} with full stamina, and ends with a hand on the new
     hold. Hands use the route's holds. Feet use those too, and any chip.
     One limb moves at a time. Feet move for free. A hand costs stamina by the
     hold's kind, and {one_foot_effort} more with a foot off. It can't move with both feet off.
     In a swing, both hands fly to a jug or a sloper, and both feet come off.
+    It costs the hold's stamina, and the build's "+swing" on top.
+    Hands may cross by one column, and feet not at all.
 
     span    the most from hand to hand    stride  the most from foot to foot
     reach   the most from foot to hand    swing   the most that a hand flies
