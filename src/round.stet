@@ -83,8 +83,7 @@ pub proof fn opener_has_a_hold(round: Round) {
     if round.wall.holds.first_where(hold => hold.spot == easy.spot) is some(opener) {
       route = Route { holds: round.route.holds + [opener], chips: round.wall.chips }
       anyone_climbs_an_easy_opener(round.builds.human, route)
-      anyone_climbs_an_easy_opener(round.builds.computer, route)
-      prove round.can_set(opener.spot)
+      anyone_climbs_an_easy_opener(round.builds.computer, route)  // A first hold needs both.
     }
   }
 }

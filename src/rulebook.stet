@@ -182,8 +182,6 @@ pub proof fn anyone_climbs_an_easy_opener(build: Build, route: Route) {
   claim can_climb(build, route)
 
   spec move = Move.hand(if opener.spot.column < 5 { :left } else { :right }, opener)
-  prove is_allowed(build, route, start_pose, move)
-  prove price(build, start_pose, move) <= build.stamina
   spec way: List<Move> = [move]
   prove is_way_up(build, route, way) and total_price(build, way) <= build.stamina
 }
