@@ -47,6 +47,11 @@ test "a hold that follows is only a way on if the rival can climb to it" (seed: 
   expect chosen(with_a_dead_end + [hold("f12", :crimp)], :hard, seed) == at("f9")
 }
 
+// NOTES.md asks the owner whether such a hold should count.
+test "a hard computer opens with a hold that its rival matches but can't add to" (seed: Int) {
+  expect chosen_in(Round(wall_of(with_a_dead_end), builds, :computer), :hard, seed) == at("f9")
+}
+
 test "a hard computer would rather stump its rival than leave them no hold" (seed: Int) {
   // Nothing follows g9, which is too far from b11.
   expect chosen([hold("g9", :jug), hold("b11", :jug)], :hard, seed) == at("b11")
