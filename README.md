@@ -9,8 +9,9 @@ your rival can't find another way. The first to three walls wins.
     tmp/main --seed 7 --level hard    # the levels are easy, normal and hard
 
 Choose your build and your rival's, and then name a hold on each turn. The wall marks the ones that
-you can set, with the stamina that each would leave you. You can also type `wall`, `builds`, `help`
-or `quit`. With `--seed 7`, answer `tall`, `springy`, `g9` and `e14`, and you lose the first wall:
+you can set, with the stamina that each would leave you. At any prompt, you can also type `wall`,
+`builds`, `help` or `quit`. With `--seed 7`, answer `tall`, `springy`, `g9` and `e14`, and you lose
+the first wall:
 
     Your rival (springy) sets e18 (crimp), and climbs it:
       [10] start
@@ -70,9 +71,13 @@ each hand, and at least the *tuck* below it. In a swing, neither hand travels mo
 - It finds a hold out of reach only if there's no way at any cost. A climber who's too tired stops
   on a least tiring way, at the first move that they can't pay for, and that way's total is right.
 - A hold is accepted just when it's on the wall, higher than the last, within 125 cm of it, and its
-  setter can climb to it with the holds that are on by then. A hold that's refused changes nothing.
+  setter can climb to it with the holds that are on by then. For a wall's first hold, the other
+  climber has to be able to as well. A hold that's refused changes nothing.
 - A setter's options are exactly those holds. The computer chooses one of them whenever there is one.
 - On hard, it chooses a hold that's on the top row or that you can't match, whenever it has one.
+  Failing that, it chooses one that you can't add to, whenever it has one.
+- Whoever opens a wall has a hold to set, on every wall of every seed. Nobody loses a wall by failing
+  to match its first hold.
 - A wall ends only when a climber has no way up to the other's hold, or has no hold to set. That
   climber sets first on the next wall, and the player does on the first.
 
@@ -86,14 +91,15 @@ sequence. It's proved that this check only ever refuses a move for lack of stami
 
 **Only tested:**
 - The printed text, who's given each wall, the reason that's given, and the score. A referee follows
-  twelve whole duels line by line, one for each pair of builds, which between them end in every way.
-  It keeps its own turns and score, and replays each sequence and fall in a plain model. For the
-  options it asks the proved search.
+  thirteen whole duels line by line, which cover each pair of builds, and between them end in every
+  way. It keeps its own turns and score, and replays each sequence and fall in a plain model. For
+  the options it asks the proved search.
 - That the duel follows those decisions: it plays the hold that was chosen, at the level that was
   asked for, and a wall does end at the first hold that isn't matched.
 - That a climber who can't reach is shown as close as their stamina gets them, and the distances
   that explain it. These are compared with the model.
 - How many options easy and normal weigh, and the rest of what the computer prefers.
-- The walls, including that each has a first hold for any build, and that a seed repeats.
-- The prompts, the command line and the exit codes.
-- That the program prints this page's table and sample. The tests read them from here.
+- The rest of what's on a wall, and that a seed repeats.
+- The prompts, the command line and the exit codes. Each word that `help` offers is tried at each
+  kind of prompt.
+- That the program prints this page's rules, table and sample. The tests read them from here.
