@@ -281,12 +281,13 @@ test "the same first hold counts against a rival who can climb it" with scenario
 }
 
 test "a first hold that the player can't climb gets only their own attempt" with scenarios {
-  rival = each("tall", "bendy")  // One can climb it, and the other can't.
+  // The first two rivals could climb the hold, and the last couldn't.
+  (seed, rival, name) = each((1, "tall", "f10"), (1, "bendy", "f10"), (3, "bendy", "f10"))
   with_program(() => {
-    output = transcript("--seed 1", "strong\n{rival}\nf10\n")
+    output = transcript("--seed {seed}", "strong\n{rival}\n{name}\n")
     [_, refusal, _] =
       output.split_text("Which hold do you set?\n").list() else panic("it didn't ask again")
-    expect refusal.starts_with("You (strong) try f10:\n")
+    expect refusal.starts_with("You (strong) try {name}:\n")
     expect refusal.ends_with("You can't climb it, so it doesn't count.\n")
     expect not refusal.contains("rival") and not refusal.contains("both climb")
   })
