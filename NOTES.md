@@ -1,7 +1,7 @@
 # Notes
 
 ## Open questions
-- **Should a first hold count if the other climber matches it, but can't add to it?** It does, since both can climb it, and a hard rival chooses it. So a wall can still be won with its first hold, before the loser has made a choice. That's rare: none of 4,800 first walls had such a hold, over every pair of builds. One is j9 on wall 2 of `--seed 144`, against a bendy climber. Refusing these too would need a message of its own, and a rule for a wall that has no other first hold.
+- **Should a first hold count if the other climber matches it, but can't add to it?** It does, since both can climb it, and a hard rival chooses it. So a wall can still be won with its first hold, before the loser has made a choice. That's rare: none of 4,800 first walls had such a hold, over every pair of builds. To see one, run `--seed 144 --level hard`, and answer `bendy`, `tall`, `j8`, `k15` and Enter. The rival wins wall 2 with j9. Refusing these too would need a message of its own, and a rule for a wall that has no other first hold.
 
 ## Rules that must always hold
 1. A challenge counts only if its setter can climb it.
