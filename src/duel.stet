@@ -34,7 +34,7 @@ pub fn play(edit input: io.Reader, seed: Int, builds: Builds, level: Level, edit
   while Player.all.all(player => wins(winners, player) < walls_to_win) {
     number = winners.size + 1
     if number > 1 {
-      _ = prompt.ask(edit input, "Press Enter for wall {number}.", finished_view)
+      prompt.wait_for_enter(edit input, "Press Enter for wall {number}.", finished_view)
     }
 
     Console.print("\n======== Wall {number} ========")
@@ -53,6 +53,7 @@ pub fn play(edit input: io.Reader, seed: Int, builds: Builds, level: Level, edit
 
   has_won = wins(winners, :human) == walls_to_win
   Console.print(if has_won { "You win the duel!" } else { "Your rival wins the duel." })
+  prompt.wait_for_enter(edit input, "Press Enter to leave.", finished_view)
 }
 
 fn wins(winners: [Player], player: Player) -> Int { winners.count(winner => winner == player) }

@@ -53,10 +53,11 @@ fn main() -> u8 {
   options = cli.read<Options>("match-my-reach") catch e { return cli.report(e) }
   play(options.seed else Random.below(fresh_seed_limit), options.level) catch e {
     match e {
-      Quit(_) => Console.print("You untie and go home.")
+      Quit(_) => {}
       io.Error(reason) => return io.report(1, "match-my-reach: {reason}")
     }
   }
 
+  Console.print("You untie and go home.")
   0
 }

@@ -122,6 +122,30 @@ test "between walls, wall shows the finished one again" with scenarios {
   })
 }
 
+test "only Enter starts the next wall" with scenarios {
+  typo = each("reveiw", "g9", "y")
+  with_program(() => {
+    expect transcript("--seed 7", "tall\nspringy\ng9\ne14\n{typo}\n \n")
+      .contains("Press Enter for wall 2.\nPress Enter for wall 2.\n\n======== Wall 2 ========\n")
+  })
+}
+
+// With --seed 9 --level hard, these lose three walls in a row.
+const lost_duel = "tall\nspringy\nd10\n\nj9\n\nj9\n"
+
+test "after the duel's result, Enter does what quit does" with scenarios {
+  leave = each("\nhelp\n", "quit\nhelp\n", "")
+  with_program(() => {
+    expect transcript("--seed 9 --level hard", "{lost_duel}reveiw\n{leave}").ends_with("""
+      Your rival wins the duel.
+      Press Enter to leave.
+      Press Enter to leave.
+      You untie and go home.
+
+      """)
+  })
+}
+
 // What a word that help offers should print, after this much of a duel.
 fn reply_to(word: Str, so_far: Str) -> Text {
   match word {
@@ -142,17 +166,20 @@ test "every word that help offers works at every prompt, and uses up no answer" 
   word = each(offered.trim_suffix(".").split_text(", ").list())
 
   // These go through each kind of question, both as it's first asked and after a mistake.
-  answers = ["short", "tall", "tall", "springy", "zz", "g9", "a1", "e14", ""]
-  lines = answers.map(answer => "{answer}\n")
+  (arguments, answers, first_count) = each(
+    ("--seed 7", "short\ntall\ntall\nspringy\nzz\ng9\na1\ne14\nzz\n\n", 0),
+    ("--seed 9 --level hard", "{lost_duel}zz\n", lost_duel.lines().size),
+  )
+  lines = answers.lines().map(answer => "{answer}\n")
   with_program(() => {
-    plain = transcript("--seed 7", lines.join(""))
-    for count in 0..=lines.size {
+    plain = transcript(arguments, answers)
+    for count in first_count..=lines.size {
       before = lines[..count].join("")
-      stopped = transcript("--seed 7", before)
+      stopped = transcript(arguments, before)
       so_far = stopped.trim_suffix("You untie and go home.\n")
       question = so_far.lines().last() else panic("it asked nothing")
 
-      output = transcript("--seed 7", "{before}{word}\n{lines[count..].join("")}")
+      output = transcript(arguments, "{before}{word}\n{lines[count..].join("")}")
       if word == "quit" {
         expect output == stopped
       } else {
@@ -349,6 +376,7 @@ test "a hard rival stumps the player, rather than leave them no hold to set" wit
 }
 
 // A player who names every spot above the start, in a new order each time, until the duel is over.
+// They press Enter after every other name.
 fn blind_answers(seed: Int) -> List<Text> {
   var rng = random.new(seed), names = List<Text>(), answers = List<Text>()
   for row in 7..=20 {
@@ -358,7 +386,10 @@ fn blind_answers(seed: Int) -> List<Text> {
   // There are five walls at most, and each has room for seven of the player's holds.
   for _ in 0..5 * 8 {
     rng.shuffle(edit names)
-    answers.extend(names)
+    for pair in names.chunks(2) {
+      answers.extend(pair)
+      answers.push("")
+    }
   }
 
   answers

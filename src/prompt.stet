@@ -24,6 +24,11 @@ pub fn ask(edit input: io.Reader, question: Str, view: Str?) -> Text {
   }
 }
 
+// Any other answer gets the question again, so that a typo can't move the duel on.
+pub fn wait_for_enter(edit input: io.Reader, question: Str, view: Str?) {
+  while not ask(edit input, question, view).is_empty() {}
+}
+
 // An empty answer chooses the default, if there is one.
 pub fn ask_build(edit input: io.Reader, whose: Str, choices: [Build], default: Build?) -> Build {
   claim if succeeds { choices.has(result) or default == result }

@@ -21,7 +21,7 @@ pub fn check_duel(duel: Duel, transcript: Str) {
   var won = 0, lost = 0, do_you_start = true
   while won < 3 and lost < 3 {
     number = won + lost + 1
-    if number > 1 { _ = referee.answer_to("Press Enter for wall {number}.") }
+    if number > 1 { referee.wait_for_enter("Press Enter for wall {number}.") }
     referee.check_lines(["", "======== Wall {number} ========"])
 
     have_you_won = referee.check_wall(generate(duel.seed, number), do_you_start)
@@ -31,6 +31,8 @@ pub fn check_duel(duel: Duel, transcript: Str) {
   }
 
   referee.check_lines([if won == 3 { "You win the duel!" } else { "Your rival wins the duel." }])
+  referee.wait_for_enter("Press Enter to leave.")
+  referee.check_lines(["You untie and go home."])
   expect referee.next_line == referee.lines.size
 }
 
@@ -91,7 +93,14 @@ fn Referee.options(self, is_you: Bool, wall: Wall, route: Route) -> List<Hold> {
 fn Referee.your_hold(edit self, wall: Wall, route: Route, choices: [Hold]) -> Hold {
   @check_picture(route, choices)
   loop {
-    spot = at(@answer_to("Which hold do you set?"))
+    answer = @answer_to("Which hold do you set?")
+    if answer.is_empty() {
+      example = choices[0].spot.name()
+      @check_lines(["Type a hold's name, such as {example}. Or: wall, builds, help, quit."])
+      continue
+    }
+
+    spot = at(answer)
     if choices.first_where(choice => choice.spot == spot) is some(hold) {
       @check_lines(["", "{@name_of(is_you: true)} set {hold.name()}, and climb it:"])
       return hold
@@ -194,6 +203,10 @@ fn Referee.build_of(self, is_you: Bool) -> Build {
 
 fn Referee.name_of(self, is_you: Bool) -> Text {
   if is_you { "You ({@duel.yours.name})" } else { "Your rival ({@duel.rivals.name})" }
+}
+
+fn Referee.wait_for_enter(edit self, question: Str) {
+  while @answer_to(question) != "" {}
 }
 
 fn Referee.answer_to(edit self, question: Str) -> Text {

@@ -3,19 +3,21 @@
 set -eu
 
 # This player names every spot from the bottom up, again and again. Creeping up the wall makes for
-# the longest routes, and so the largest searches.
+# the longest routes, and so the largest searches. They press Enter after each pass.
 awk 'BEGIN {
   print "bendy"; print "tall"
-  for (pass = 0; pass < 6; pass++)
+  for (pass = 0; pass < 6; pass++) {
     for (row = 7; row <= 20; row++)
       for (column = 1; column <= 11; column++) print substr("abcdefghijk", column, 1) row
+    print ""
+  }
 }' > answers
 
 for level in easy normal hard; do
   "$PROGRAM" --seed 7 --level "$level" < answers > first
   "$PROGRAM" --seed 7 --level "$level" < answers > second
   cmp first second
-  tail -n 1 first | grep -q 'wins\{0,1\} the duel'
+  grep -vx "Press Enter to leave." first | tail -n 2 | head -n 1 | grep -q 'wins\{0,1\} the duel'
 done
 
 # A huge line and bytes that aren't text are just wrong answers.
