@@ -2,6 +2,7 @@
 import io
 import random { Rng }
 import ./computer { Level }
+import ./history { History }
 import ./picture
 import ./prompt
 import ./round { Builds, Player, Refusal, Round, Turn, max_gap_cm, opener_has_a_hold }
@@ -16,13 +17,13 @@ pub const walls_to_win = 3
 type Ending = stuck | no_hold_to_set
 
 pub fn play(edit input: io.Reader, seed: Int, builds: Builds, level: Level, edit rng: Rng) {
-  claim before play_round(_, next, _, _) { next.builds == builds and next.challenges.is_empty() }
+  claim before play_round(_, next, _, _, _) { next.builds == builds and next.challenges.is_empty() }
 
   // Whoever opens a wall has a hold to set.
-  claim before play_round(_, next, _, _) { not next.has_no_hold_to_set() }
+  claim before play_round(_, next, _, _, _) { not next.has_no_hold_to_set() }
 
   // The player sets first on wall 1. After that, the last wall's loser does.
-  claim before play_round(_, next, _, _) {
+  claim before play_round(_, next, _, _, _) {
     if verdict called {
       last verdict(ended, _) returned _ and next.setter == ended.setter
     } else {
@@ -30,9 +31,9 @@ pub fn play(edit input: io.Reader, seed: Int, builds: Builds, level: Level, edit
     }
   }
 
-  var winners = List<Player>(), first_setter = Player.human, finished_view: Text? = none
-  while Player.all.all(player => wins(winners, player) < walls_to_win) {
-    number = winners.size + 1
+  var history = History(), first_setter = Player.human, finished_view: Text? = none
+  while Player.all.all(player => history.wins(player) < walls_to_win) {
+    number = history.finished.size + 1
     if number > 1 {
       prompt.wait_for_enter(edit input, "Press Enter for wall {number}.", finished_view)
     }
@@ -41,24 +42,29 @@ pub fn play(edit input: io.Reader, seed: Int, builds: Builds, level: Level, edit
 
     var round = Round(wall.generate(seed, number), builds, first_setter)
     proof opener_has_a_hold(round)
-    ending = play_round(edit input, edit round, level, edit rng)
-    winners.push(round.setter.other())
+    history.begin_wall()
+    ending = play_round(edit input, edit round, level, edit rng, edit history)
+    history.finish_wall(round)
     first_setter = round.setter
 
     view = "\n{picture.draw(round, [])}\n"
     finished_view = view
     Console.print("{view}\n{verdict(round, ending)}")
-    Console.print("Score: you {wins(winners, :human)}, rival {wins(winners, :computer)}.")
+    Console.print("Score: you {history.wins(:human)}, rival {history.wins(:computer)}.")
   }
 
-  has_won = wins(winners, :human) == walls_to_win
+  has_won = history.wins(:human) == walls_to_win
   Console.print(if has_won { "You win the duel!" } else { "Your rival wins the duel." })
   prompt.wait_for_enter(edit input, "Press Enter to leave.", finished_view)
 }
 
-fn wins(winners: [Player], player: Player) -> Int { winners.count(winner => winner == player) }
-
-fn play_round(edit input: io.Reader, edit round: Round, level: Level, edit rng: Rng) -> Ending {
+fn play_round(
+  edit input: io.Reader,
+  edit round: Round,
+  level: Level,
+  edit rng: Rng,
+  edit history: History,
+) -> Ending {
   claim if succeeds {
     round.builds == old round.builds and round.wall == old round.wall
   }
@@ -78,7 +84,7 @@ fn play_round(edit input: io.Reader, edit round: Round, level: Level, edit rng: 
 
   loop {
     played = match round.setter {
-      :human => human_turn(edit input, edit round)
+      :human => human_turn(edit input, edit round, edit history)
       :computer => computer_turn(edit round, level, edit rng)
     }
 
@@ -96,7 +102,7 @@ spec fn is_outcome(played: Turn?, round: Round) -> Bool {
     and (turn.answer is :finished(_)) == can_climb(round.builds.of(round.setter), round.route)
 }
 
-fn human_turn(edit input: io.Reader, edit round: Round) -> Turn? {
+fn human_turn(edit input: io.Reader, edit round: Round, edit history: History) -> Turn? {
   claim if succeeds {
     round.builds == old round.builds and round.wall == old round.wall
   }
@@ -109,16 +115,37 @@ fn human_turn(edit input: io.Reader, edit round: Round) -> Turn? {
   Console.print(view)
 
   loop {
-    answer = prompt.ask(edit input, "Which hold do you set?", view)
-    if parse_spot(answer) is some(spot) {
-      return round.set(spot) catch Refusal(refusal) {
+    match prompt.ask(edit input, "Which hold do you set?", view) {
+      :other(name) if parse_spot(name) is some(spot) => return round.set(
+        spot
+      ) catch Refusal(refusal) {
         show_refusal(round, spot, refusal)
         continue
       }
-    } else {
-      Console.print("Type a hold's name, such as {example}. Or: wall, builds, help, quit.")
+      :try_hold(name) if parse_spot(name) is some(spot) => try_hold(round, spot, edit history)
+      :enter | :other(_) | :try_hold(_) =>
+        Console.print("Type a hold's name, such as {example}. Or: wall, builds, help, quit.")
     }
   }
+}
+
+fn try_hold(round: Round, spot: Spot, edit history: History) {
+  preview = round.preview(spot) catch Refusal(refusal) {
+    show_refusal(round, spot, refusal)
+    return
+  }
+
+  if not history.use_try(preview.next.route) {
+    Console.print("You have no tries left on this wall.")
+    return
+  }
+
+  show_your_try(round, spot, :finished(preview.turn.challenge.climb))
+  show_rivals_try(round, spot, preview.turn.answer)
+  Console.print(
+    if preview.is_win { "That would win the wall." } else { "That wouldn't win at once." }
+  )
+  Console.print("Tries left on this wall: {history.tries_left()}.")
 }
 
 fn computer_turn(edit round: Round, level: Level, edit rng: Rng) -> Turn? {
@@ -148,6 +175,14 @@ fn show_attempt(heading: Str, attempt: Attempt) {
   for line in story.tell(attempt) { Console.print(line) }
 }
 
+fn show_your_try(round: Round, spot: Spot, attempt: Attempt) {
+  show_attempt("You ({round.builds.human.name}) try {spot.name()}:", attempt)
+}
+
+fn show_rivals_try(round: Round, spot: Spot, attempt: Attempt) {
+  show_attempt("Your rival ({round.builds.computer.name}) tries {spot.name()}:", attempt)
+}
+
 fn show_refusal(round: Round, spot: Spot, refusal: Refusal) {
   name = spot.name()
   last = round.route.target().spot
@@ -158,11 +193,11 @@ fn show_refusal(round: Round, spot: Spot, refusal: Refusal) {
       "{name} is {spot.cm_to(last)} cm from {last.name()}, and the limit is {max_gap_cm}."
     )
     :not_climbed(attempt) => {
-      show_attempt("You ({round.builds.human.name}) try {name}:", attempt)
+      show_your_try(round, spot, attempt)
       Console.print("You can't climb it, so it doesn't count.")
     }
     :not_matched(attempt) => {
-      show_attempt("Your rival ({round.builds.computer.name}) tries {name}:", attempt)
+      show_rivals_try(round, spot, attempt)
       Console.print("A wall's first hold has to be one that you can both climb.")
     }
   }

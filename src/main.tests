@@ -440,3 +440,118 @@ test "the referee agrees with a duel whose first hold is refused" with scenarios
     expect refereed(1, :hard, :tall, :strong, ["f10"]).contains("that you can both climb")
   })
 }
+
+const hold_question = "Which hold do you set?\n"
+
+// Gives the opening's answers and then these, and returns what each of these prints, up to and
+// including the next question.
+fn replies(arguments: Str, opening: Str, answers: [Str]) -> List<Text> {
+  output = transcript(arguments, "{opening}{answers.join("\n")}\n")
+  var found = List<Text>(), reply = ""
+  for line in output.lines() {
+    reply.add("{line}\n")
+    if ["Choose ", "Which hold ", "Press Enter "].any(start => line.starts_with(start)) {
+      found.push(replace(edit reply, ""))
+    }
+  }
+
+  expect found.size == 1 + opening.lines().size + answers.size
+  copy found.last_items(answers.size)
+}
+
+// A reply without the moves of its attempts.
+fn outline(reply: Str) -> List<Text> {
+  reply.lines().filter(line => not line.starts_with("  [")).map(line => "{line}")
+}
+
+fn ends_try(reply: Str, verdict: Str, tries_left: Int) -> Bool {
+  reply.ends_with("\n{verdict}\nTries left on this wall: {tries_left}.\n{hold_question}")
+}
+
+const would_win = "That would win the wall."
+const would_not_win = "That wouldn't win at once."
+
+test "try shows both attempts, twice on each wall" with scenarios {
+  with_program(() => {
+    answers = ["try e14", "try g18", "try g15", "try e18", "try e14", "g18", "", "try b9"]
+    [first, second, third, too_far, again, set, next_wall, fresh] =
+      replies("--seed 7", "tall\nspringy\ng9\n", answers) else panic("each has a reply")
+    expect outline(first) == [
+      "You (tall) try e14:",
+      "  Got it, with 1 stamina to spare.",
+      "Your rival (springy) tries e14:",
+      "  Got it, with 7 stamina to spare.",
+      "That wouldn't win at once.",
+      "Tries left on this wall: 1.",
+      "Which hold do you set?",
+    ]
+    expect second.count("  Got it, with 1 stamina to spare.\n") == 2
+    expect ends_try(second, would_win, 0)
+    expect third == "You have no tries left on this wall.\n{hold_question}"
+    expect too_far == "e18 is 135 cm from g13, and the limit is 125.\n{hold_question}"
+    expect again == first.replace("on this wall: 1.", "on this wall: 0.")
+    expect set.contains("\nYour rival can't climb to any new hold. You take the wall!\n")
+    expect next_wall.contains("======== Wall 2 ========\n\nYour rival (springy) sets e8 ")
+    expect ends_try(fresh, would_not_win, 1)
+  })
+}
+
+test "try shows a rival who'd be stumped" with scenarios {
+  with_program(() => {
+    reply = replies("--seed 24 --level hard", "strong\nbendy\ne10\n", ["try k15"])[0]
+    (_, some(rivals)) = reply.cut_text("Your rival (bendy) tries k15:\n") else panic("no attempt")
+    expect rivals.contains("  Stuck with both hands on i11: k15 is out of reach.\n")
+    expect ends_try(reply, would_win, 1)
+  })
+}
+
+test "a try that doesn't count is answered as setting it would be, and is free" with scenarios {
+  // The rival can't climb f10 on seed 1, and the player can't on seed 3.
+  (arguments, builds, name) = each(
+    ("--seed 1", "tall\nstrong\n", "f10"),
+    ("--seed 3", "strong\nbendy\n", "f10"),
+    ("--seed 1", "tall\nstrong\n", "a1"),
+    ("--seed 1", "tall\nstrong\n", "f6"),
+    ("--seed 1", "tall\nstrong\n", "zz"),
+    ("--seed 1", "tall\nstrong\n", "b9 c9"),
+    ("--seed 1", "tall\nstrong\n", ""),
+  )
+  with_program(() => {
+    marked = marked_holds(transcript(arguments, builds))
+    answers = [name, "try {name}", "try {marked[0]}", "try {marked[1]}", "try {name}"]
+    [set, tried, first, second, with_none_left] =
+      replies(arguments, builds, answers) else panic("each has a reply")
+    expect tried == set and with_none_left == set
+    expect ends_try(first, would_not_win, 1) and ends_try(second, would_not_win, 0)
+  })
+}
+
+test "the same hold takes another try on another route" with scenarios {
+  with_program(() => {
+    [first, _, second] = replies("--seed 7", "tall\nspringy\n", ["try e10", "g7", "try e10"])
+      else panic("each has a reply")
+    expect ends_try(first, would_not_win, 1) and second.contains("Tries left on this wall: 0.")
+  })
+}
+
+test "try is a word of its own, in any case and with any space after it" with scenarios {
+  with_program(() => {
+    [plain, spaced, joined, typo] = replies("--seed 7", "tall\nspringy\n", [
+      "try g9",
+      " TRY\t\u{a0}G9 ",
+      "tryg9",
+      "zz",
+    ]) else panic("each has a reply")
+    expect spaced == plain and joined == typo
+  })
+}
+
+test "a hold can only be tried on the player's turn" with scenarios {
+  opening = each("", "tall\n", "tall\nspringy\nd10\n", lost_duel)
+  with_program(() => {
+    for reply in replies("--seed 9 --level hard", opening, ["try b9", "try"]) {
+      expect reply.lines().size == 2
+      expect reply.starts_with("You can only try a hold on your turn to set.\n")
+    }
+  })
+}

@@ -7,9 +7,14 @@ import ./help
 // The player typed "quit", or their input ended.
 pub data Quit {}
 
-// Returns the answer, trimmed and in lower case. What may be typed at any prompt is dealt with
-// here. The view is what "wall" shows, and is none before the first wall.
-pub fn ask(edit input: io.Reader, question: Str, view: Str?) -> Text {
+// An answer whose meaning depends on the question. Its text is trimmed and in lower case.
+pub type Answer = enter | try_hold(name: Text) | other(Text)
+
+const not_your_turn = "You can only try a hold on your turn to set."
+
+// What means the same at every prompt is dealt with here. The view is what "wall" shows, and is
+// none before the first wall.
+pub fn ask(edit input: io.Reader, question: Str, view: Str?) -> Answer {
   loop {
     Console.print(question)
     line = input.read_line() else fail Quit {}
@@ -19,14 +24,32 @@ pub fn ask(edit input: io.Reader, question: Str, view: Str?) -> Text {
       "help" | "?" => Console.print("\n{help.rules()}\n")
       "builds" => Console.print("\n{help.builds()}\n")
       "wall" => Console.print(view else "There's no wall yet.")
-      else => return answer
+      "" => return :enter
+      else => return if hold_to_try(answer) is some(name) {
+        :try_hold(name)
+      } else {
+        :other(answer)
+      }
     }
   }
 }
 
+// Returns what follows the word "try", which may be nothing.
+fn hold_to_try(answer: Str) -> Str? {
+  rest = try answer.strip_prefix("try")
+  name = unicode.trim(rest)
+  if rest.is_empty() or name != rest { name } else { none }
+}
+
 // Any other answer gets the question again, so that a typo can't move the duel on.
 pub fn wait_for_enter(edit input: io.Reader, question: Str, view: Str?) {
-  while not ask(edit input, question, view).is_empty() {}
+  loop {
+    match ask(edit input, question, view) {
+      :enter => return
+      :try_hold(_) => Console.print(not_your_turn)
+      :other(_) => {}
+    }
+  }
 }
 
 // An empty answer chooses the default, if there is one.
@@ -36,9 +59,12 @@ pub fn ask_build(edit input: io.Reader, whose: Str, choices: [Build], default: B
   names = choices.map(build => build.name).join(", ")
   hint = default.map(build => " Or press Enter for {build.name}.") else ""
   loop {
-    answer = ask(edit input, "Choose {whose} build: {names}.{hint}", view: none)
-    if answer.is_empty() and default is some(build) { return build }
-    if choices.first_where(build => build.name == answer) is some(build) { return build }
-    Console.print("That isn't one of the choices.")
+    match ask(edit input, "Choose {whose} build: {names}.{hint}", view: none) {
+      :enter if default is some(build) => return build
+      :other(name) if choices.first_where(choice => choice.name == name) is some(build) =>
+        return build
+      :enter | :other(_) => Console.print("That isn't one of the choices.")
+      :try_hold(_) => Console.print(not_your_turn)
+    }
   }
 }

@@ -219,3 +219,38 @@ pub fn Round.set(edit self, spot: Spot) -> Turn {
   self = @after(challenge)
   Turn { challenge, answer: attempt(@builds.of(@setter), @route) }
 }
+
+// The setter can add the hold, and it tops out, stumps the other climber or leaves them no hold to
+// set.
+pub spec fn is_winning_hold(
+  wall: Wall,
+  setter: Build,
+  other: Build,
+  route: Route,
+  spot: Spot,
+) -> Bool {
+  hold = wall.holds.first_where(candidate => candidate.spot == spot) else return false
+  longer = Route { holds: route.holds + [hold], chips: wall.chips }
+  can_add(wall, setter, route, spot)
+    and (spot.row == 20
+      or not can_climb(other, longer)
+      or every next: Spot { not can_add(wall, other, longer, next) })
+}
+
+pub spec fn Round.is_won_by(self, spot: Spot) -> Bool {
+  is_winning_hold(@wall, @builds.of(@setter), @builds.of(@setter.other()), @route, spot)
+}
+
+// What setting a hold would lead to.
+pub data Preview { turn: Turn, next: Round, is_win: Bool }
+
+// Sets the hold on a copy of the round.
+pub fn Round.preview(self, spot: Spot) -> Preview {
+  claim succeeds == @can_set(spot)
+  claim if succeeds { result.is_win == @is_won_by(spot) }
+
+  var next = self
+  turn = next.set(spot)
+  is_win = turn.answer is not :finished(_) or not next.has_an_option()
+  Preview { turn, next, is_win }
+}
