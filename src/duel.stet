@@ -35,7 +35,12 @@ pub fn play(edit input: io.Reader, seed: Int, builds: Builds, level: Level, edit
   while Player.all.all(player => history.wins(player) < walls_to_win) {
     number = history.finished.size + 1
     if number > 1 {
-      prompt.wait_for_enter(edit input, "Press Enter for wall {number}.", finished_view)
+      prompt.wait_for_enter(
+        edit input,
+        "Press Enter for wall {number}.",
+        finished_view,
+        history.finished,
+      )
     }
 
     Console.print("\n======== Wall {number} ========")
@@ -51,11 +56,12 @@ pub fn play(edit input: io.Reader, seed: Int, builds: Builds, level: Level, edit
     finished_view = view
     Console.print("{view}\n{verdict(round, ending)}")
     Console.print("Score: you {history.wins(:human)}, rival {history.wins(:computer)}.")
+    if round.setter == :human { Console.print("Type review to see what you could have set.") }
   }
 
   has_won = history.wins(:human) == walls_to_win
   Console.print(if has_won { "You win the duel!" } else { "Your rival wins the duel." })
-  prompt.wait_for_enter(edit input, "Press Enter to leave.", finished_view)
+  prompt.wait_for_enter(edit input, "Press Enter to leave.", finished_view, history.finished)
 }
 
 fn play_round(
@@ -115,7 +121,7 @@ fn human_turn(edit input: io.Reader, edit round: Round, edit history: History) -
   Console.print(view)
 
   loop {
-    match prompt.ask(edit input, "Which hold do you set?", view) {
+    match prompt.ask(edit input, "Which hold do you set?", view, history.finished) {
       :other(name) if parse_spot(name) is some(spot) => return round.set(
         spot
       ) catch Refusal(refusal) {

@@ -341,6 +341,7 @@ test "whoever gets stuck loses the wall, and sets first on the next" with scenar
     expect first.ends_with("""
       You can't match e18. Your rival takes the wall.
       Score: you 0, rival 1.
+      Type review to see what you could have set.
       Press Enter for wall 2.
 
 
@@ -553,5 +554,60 @@ test "a hold can only be tried on the player's turn" with scenarios {
       expect reply.lines().size == 2
       expect reply.starts_with("You can only try a hold on your turn to set.\n")
     }
+  })
+}
+
+// This is the review of README.md's sample.
+const sample_review = """
+  Wall 1, turn 1, from f6: you set g9.
+    Wins: none
+    Safe for now: g7, i7, g8, g9, i9, e10, h10
+    Loses: e7 (to e12), c8 (to b12), j9 (to g13)
+  Wall 1, turn 2, from g13: you set e14.
+    Wins: g18
+    Safe for now: none
+    Loses: e14 (to i15), g15 (to e17), g16 (to g18), i16 (to g18), h17 (to g18)
+
+  """
+
+test "review goes through the last finished wall, until another finishes" with scenarios {
+  with_program(() => {
+    [between, typo, _, on_next_wall] = replies("--seed 7", "tall\nspringy\ng9\ne14\n", [
+      "review", "reveiw", "", "review",
+    ]) else panic("each has a reply")
+    expect between == "{sample_review}Press Enter for wall 2.\n"
+    expect typo == "Press Enter for wall 2.\n"
+    expect on_next_wall == "{sample_review}{hold_question}"
+  })
+}
+
+test "review works on the duel's last wall" with scenarios {
+  with_program(() => {
+    expect replies("--seed 9 --level hard", lost_duel, ["review"])[0] == """
+      Wall 3, turn 1, from f6: you set j9.
+        Wins: none
+        Safe for now: c7, d7, e7, h8, i8, d9, f10, h10
+        Loses: j9 (to i13)
+      Press Enter to leave.
+
+      """
+  })
+}
+
+test "review has nothing to show until a wall has finished" with scenarios {
+  opening = each("", "tall\n", "tall\nstrong\n", "tall\nstrong\nb9\n")
+  with_program(() => {
+    expect replies("--seed 1", opening, ["review"])[0].starts_with("No wall has finished yet.\n")
+  })
+}
+
+test "review says so if the rival won a wall with its first hold" with scenarios {
+  with_program(() => {
+    [second_wall, review] = replies("--seed 144 --level hard", "bendy\ntall\nj8\nk15\n", [
+      "", "review",
+    ]) else panic("each has a reply")
+    expect second_wall.contains("Your rival (tall) sets j9 ")
+    expect second_wall.contains("\nScore: you 1, rival 1.\n")
+    expect review == "You had no turn on wall 2.\nPress Enter for wall 3.\n"
   })
 }

@@ -3,6 +3,8 @@ import io
 import unicode
 import ./body { Build }
 import ./help
+import ./review
+import ./round { Round }
 
 // The player typed "quit", or their input ended.
 pub data Quit {}
@@ -13,8 +15,8 @@ pub type Answer = enter | try_hold(name: Text) | other(Text)
 const not_your_turn = "You can only try a hold on your turn to set."
 
 // What means the same at every prompt is dealt with here. The view is what "wall" shows, and is
-// none before the first wall.
-pub fn ask(edit input: io.Reader, question: Str, view: Str?) -> Answer {
+// none before the first wall. "review" goes through the last of the finished walls.
+pub fn ask(edit input: io.Reader, question: Str, view: Str?, finished: [Round]) -> Answer {
   loop {
     Console.print(question)
     line = input.read_line() else fail Quit {}
@@ -24,6 +26,7 @@ pub fn ask(edit input: io.Reader, question: Str, view: Str?) -> Answer {
       "help" | "?" => Console.print("\n{help.rules()}\n")
       "builds" => Console.print("\n{help.builds()}\n")
       "wall" => Console.print(view else "There's no wall yet.")
+      "review" => Console.print(review.tell(finished))
       "" => return :enter
       else => return if hold_to_try(answer) is some(name) {
         :try_hold(name)
@@ -42,9 +45,9 @@ fn hold_to_try(answer: Str) -> Str? {
 }
 
 // Any other answer gets the question again, so that a typo can't move the duel on.
-pub fn wait_for_enter(edit input: io.Reader, question: Str, view: Str?) {
+pub fn wait_for_enter(edit input: io.Reader, question: Str, view: Str?, finished: [Round]) {
   loop {
-    match ask(edit input, question, view) {
+    match ask(edit input, question, view, finished) {
       :enter => return
       :try_hold(_) => Console.print(not_your_turn)
       :other(_) => {}
@@ -59,7 +62,7 @@ pub fn ask_build(edit input: io.Reader, whose: Str, choices: [Build], default: B
   names = choices.map(build => build.name).join(", ")
   hint = default.map(build => " Or press Enter for {build.name}.") else ""
   loop {
-    match ask(edit input, "Choose {whose} build: {names}.{hint}", view: none) {
+    match ask(edit input, "Choose {whose} build: {names}.{hint}", view: none, finished: []) {
       :enter if default is some(build) => return build
       :other(name) if choices.first_where(choice => choice.name == name) is some(build) =>
         return build

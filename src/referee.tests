@@ -28,6 +28,9 @@ pub fn check_duel(duel: Duel, transcript: Str) {
     if have_you_won { won += 1 } else { lost += 1 }
     do_you_start = not have_you_won
     referee.check_lines(["Score: you {won}, rival {lost}."])
+    if not have_you_won {
+      referee.check_lines(["Type review to see what you could have set."])
+    }
   }
 
   referee.check_lines([if won == 3 { "You win the duel!" } else { "Your rival wins the duel." }])

@@ -191,6 +191,20 @@ pub fn Round.after(take self, challenge: Challenge) -> Round {
   }
 }
 
+// The round as it was before the challenge at this index was set.
+pub fn Round.before(self, index: Size) -> Round {
+  require index < @challenges.size
+  claim result.wall == @wall and result.builds == @builds
+  claim result.challenges == @challenges[..index] and result.setter == @challenges[index].setter
+
+  Round {
+    ..self,
+    route: Route { holds: @route.holds[..index + 1], chips: @route.chips },
+    setter: @challenges[index].setter,
+    challenges: @challenges[..index],
+  }
+}
+
 // A challenge, and the other climber's answer to it. An answer that isn't finished loses the round.
 pub data Turn { challenge: Challenge, answer: Attempt }
 

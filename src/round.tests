@@ -83,3 +83,14 @@ test "whoever sets first has a hold to set" (pair: Builds, setter: Player, seed:
   round = Round(generate(seed, number), pair, setter)
   expect round.options().any(option => option.hold().spot.row == 7)
 }
+
+test "a round can be wound back to each of its turns" (pair: Builds, setter: Player, seed: Int) {
+  var round = Round(generate(seed, 1), pair, setter), earlier = List<Round>()
+  for _ in 0..3 {
+    option = round.options().first() else break
+    earlier.push(round)
+    _ = round.set(option.hold().spot)
+  }
+
+  for index, was in earlier { expect round.before(index) == was }
+}
