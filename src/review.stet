@@ -1,5 +1,6 @@
 // Goes back over the player's turns on a wall, and says what each of their options would have led
 // to.
+import parallel
 import ./round { Refusal, Round, is_winning_hold }
 import ./route { Route }
 import ./wall { Spot }
@@ -39,7 +40,8 @@ fn ratings(round: Round) -> List<Rating> {
     }
   }
 
-  round.wall.holds.filter_map(hold => rate(round, hold.spot))
+  // High on a long route, one rating can take dozens of large searches.
+  parallel.map(round.wall.holds, hold => rate(round, hold.spot)).filter_map(rating => rating)
 }
 
 // Returns none if the hold can't be set.

@@ -20,6 +20,12 @@ for level in easy normal hard; do
   grep -vx "Press Enter to leave." first | tail -n 2 | head -n 1 | grep -q 'wins\{0,1\} the duel'
 done
 
+# This was the slowest review of 3,000 walls that were played for long routes.
+printf '%s\n' strong springy d7 f9 d11 c13 e15 f17 review > answers
+timeout 30 "$PROGRAM" --seed 1651 --level easy < answers > out
+test "$(grep -c '^Wall 1, turn ' out)" = 6
+grep -qx '  Wins: b20, g20' out
+
 # A huge line and bytes that aren't text are just wrong answers.
 { head -c 10000000 /dev/zero | tr '\0' 'x'; printf '\n\377\376\n'; } | "$PROGRAM" > out
 test "$(grep -c "isn't one of the choices" out)" = 2
