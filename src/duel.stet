@@ -2,7 +2,7 @@
 import io
 import random { Rng }
 import ./computer { Level }
-import ./history { History }
+import ./history { History, UndoRefusal }
 import ./picture
 import ./prompt
 import ./round { Builds, Player, Refusal, Round, Turn, max_gap_cm, opener_has_a_hold }
@@ -17,13 +17,13 @@ pub const walls_to_win = 3
 type Ending = stuck | no_hold_to_set
 
 pub fn play(edit input: io.Reader, seed: Int, builds: Builds, level: Level, edit rng: Rng) {
-  claim before play_round(_, next, _, _, _) { next.builds == builds and next.challenges.is_empty() }
+  claim before play_wall(_, next, _, _, _) { next.builds == builds and next.challenges.is_empty() }
 
   // Whoever opens a wall has a hold to set.
-  claim before play_round(_, next, _, _, _) { not next.has_no_hold_to_set() }
+  claim before play_wall(_, next, _, _, _) { not next.has_no_hold_to_set() }
 
   // The player sets first on wall 1. After that, the last wall's loser does.
-  claim before play_round(_, next, _, _, _) {
+  claim before play_wall(_, next, _, _, _) {
     if verdict called {
       last verdict(ended, _) returned _ and next.setter == ended.setter
     } else {
@@ -31,37 +31,58 @@ pub fn play(edit input: io.Reader, seed: Int, builds: Builds, level: Level, edit
     }
   }
 
-  var history = History(), first_setter = Player.human, finished_view: Text? = none
-  while Player.all.all(player => history.wins(player) < walls_to_win) {
-    number = history.finished.size + 1
-    if number > 1 {
-      prompt.wait_for_enter(
-        edit input,
-        "Press Enter for wall {number}.",
-        finished_view,
-        history.finished,
-      )
-    }
-
-    Console.print("\n======== Wall {number} ========")
-
-    var round = Round(wall.generate(seed, number), builds, first_setter)
-    proof opener_has_a_hold(round)
+  var history = History(rng), first_setter = Player.human
+  while duel_winner(history) is none {
     history.begin_wall()
+    Console.print("\n======== Wall {history.wall_number} ========")
+
+    var round = Round(wall.generate(seed, history.wall_number), builds, first_setter)
+    proof opener_has_a_hold(round)
+    play_wall(edit input, edit round, level, edit rng, edit history)
+    first_setter = round.setter
+  }
+}
+
+fn duel_winner(history: History) -> Player? {
+  Player.all.first_where(player => history.wins(player) == walls_to_win)
+}
+
+// Plays until the wall has ended, and the player lets its result stand.
+fn play_wall(
+  edit input: io.Reader,
+  edit round: Round,
+  level: Level,
+  edit rng: Rng,
+  edit history: History,
+) {
+  claim if succeeds {
+    last verdict(ended, _) returned _ and ended.setter == round.setter
+  }
+
+  loop {
     ending = play_round(edit input, edit round, level, edit rng, edit history)
     history.finish_wall(round)
-    first_setter = round.setter
 
     view = "\n{picture.draw(round, [])}\n"
-    finished_view = view
     Console.print("{view}\n{verdict(round, ending)}")
     Console.print("Score: you {history.wins(:human)}, rival {history.wins(:computer)}.")
     if round.setter == :human { Console.print("Type review to see what you could have set.") }
-  }
 
-  has_won = history.wins(:human) == walls_to_win
-  Console.print(if has_won { "You win the duel!" } else { "Your rival wins the duel." })
-  prompt.wait_for_enter(edit input, "Press Enter to leave.", finished_view, history.finished)
+    var question = "Press Enter for wall {history.wall_number + 1}."
+    if duel_winner(history) is some(winner) {
+      Console.print(
+        if winner == :human { "You win the duel!" } else { "Your rival wins the duel." }
+      )
+      question = "Press Enter to leave."
+    }
+
+    loop {
+      match prompt.ask_after_wall(edit input, question, view, history.finished) {
+        :go_on => return
+        :undo => if undo(edit round, edit rng, edit history) { break }
+      }
+    }
+  }
 }
 
 fn play_round(
@@ -90,7 +111,7 @@ fn play_round(
 
   loop {
     played = match round.setter {
-      :human => human_turn(edit input, edit round, edit history)
+      :human => human_turn(edit input, edit round, edit rng, edit history)
       :computer => computer_turn(edit round, level, edit rng)
     }
 
@@ -108,31 +129,54 @@ spec fn is_outcome(played: Turn?, round: Round) -> Bool {
     and (turn.answer is :finished(_)) == can_climb(round.builds.of(round.setter), round.route)
 }
 
-fn human_turn(edit input: io.Reader, edit round: Round, edit history: History) -> Turn? {
+fn human_turn(
+  edit input: io.Reader,
+  edit round: Round,
+  edit rng: Rng,
+  edit history: History,
+) -> Turn? {
   claim if succeeds {
     round.builds == old round.builds and round.wall == old round.wall
   }
 
   claim if succeeds { is_outcome(result, round) }
 
-  options = round.options()
-  example = (try options.first()).hold().spot.name()
-  view = "\n{picture.draw(round, options)}\n"
-  Console.print(view)
-
+  // An undo starts this again, on the shorter route.
   loop {
-    match prompt.ask(edit input, "Which hold do you set?", view, history.finished) {
-      :other(name) if parse_spot(name) is some(spot) => return round.set(
-        spot
-      ) catch Refusal(refusal) {
-        show_refusal(round, spot, refusal)
-        continue
+    options = round.options()
+    example = (try options.first()).hold().spot.name()
+    view = "\n{picture.draw(round, options)}\n"
+    Console.print(view)
+
+    loop {
+      match prompt.ask(edit input, "Which hold do you set?", view, history.finished) {
+        :other(name) if parse_spot(name) is some(spot) => {
+          turn = round.set(spot) catch Refusal(refusal) {
+            show_refusal(round, spot, refusal)
+            continue
+          }
+
+          history.note_hold(rng)
+          return turn
+        }
+        :try_hold(name) if parse_spot(name) is some(spot) => try_hold(round, spot, edit history)
+        :undo => if undo(edit round, edit rng, edit history) { break }
+        :enter | :other(_) | :try_hold(_) =>
+          Console.print("Type a hold's name, such as {example}. Or: wall, builds, help, quit.")
       }
-      :try_hold(name) if parse_spot(name) is some(spot) => try_hold(round, spot, edit history)
-      :enter | :other(_) | :try_hold(_) =>
-        Console.print("Type a hold's name, such as {example}. Or: wall, builds, help, quit.")
     }
   }
+}
+
+// Returns whether a hold was taken back.
+fn undo(edit round: Round, edit rng: Rng, edit history: History) -> Bool {
+  spot = history.take_back(edit round, edit rng) catch UndoRefusal(refusal) {
+    Console.print(refusal.message)
+    return false
+  }
+
+  Console.print("You take back {spot.name()}.")
+  true
 }
 
 fn try_hold(round: Round, spot: Spot, edit history: History) {

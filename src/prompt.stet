@@ -3,6 +3,7 @@ import io
 import unicode
 import ./body { Build }
 import ./help
+import ./history { UndoRefusal }
 import ./review
 import ./round { Round }
 
@@ -10,7 +11,7 @@ import ./round { Round }
 pub data Quit {}
 
 // An answer whose meaning depends on the question. Its text is trimmed and in lower case.
-pub type Answer = enter | try_hold(name: Text) | other(Text)
+pub type Answer = enter | undo | try_hold(name: Text) | other(Text)
 
 const not_your_turn = "You can only try a hold on your turn to set."
 
@@ -27,6 +28,7 @@ pub fn ask(edit input: io.Reader, question: Str, view: Str?, finished: [Round]) 
       "builds" => Console.print("\n{help.builds()}\n")
       "wall" => Console.print(view else "There's no wall yet.")
       "review" => Console.print(review.tell(finished))
+      "undo" => return :undo
       "" => return :enter
       else => return if hold_to_try(answer) is some(name) {
         :try_hold(name)
@@ -44,11 +46,19 @@ fn hold_to_try(answer: Str) -> Str? {
   if rest.is_empty() or name != rest { name } else { none }
 }
 
-// Any other answer gets the question again, so that a typo can't move the duel on.
-pub fn wait_for_enter(edit input: io.Reader, question: Str, view: Str?, finished: [Round]) {
+pub type AfterWall = go_on | undo
+
+// An unknown answer gets the question again, so that a typo can't move the duel on.
+pub fn ask_after_wall(
+  edit input: io.Reader,
+  question: Str,
+  view: Str,
+  finished: [Round],
+) -> AfterWall {
   loop {
     match ask(edit input, question, view, finished) {
-      :enter => return
+      :enter => return :go_on
+      :undo => return :undo
       :try_hold(_) => Console.print(not_your_turn)
       :other(_) => {}
     }
@@ -67,6 +77,7 @@ pub fn ask_build(edit input: io.Reader, whose: Str, choices: [Build], default: B
       :other(name) if choices.first_where(choice => choice.name == name) is some(build) =>
         return build
       :enter | :other(_) => Console.print("That isn't one of the choices.")
+      :undo => Console.print(UndoRefusal.no_hold.message)
       :try_hold(_) => Console.print(not_your_turn)
     }
   }

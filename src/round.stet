@@ -192,7 +192,7 @@ pub fn Round.after(take self, challenge: Challenge) -> Round {
 }
 
 // The round as it was before the challenge at this index was set.
-pub fn Round.before(self, index: Size) -> Round {
+pub fn Round.before(take self, index: Size) -> Round {
   require index < @challenges.size
   claim result.wall == @wall and result.builds == @builds
   claim result.challenges == @challenges[..index] and result.setter == @challenges[index].setter
