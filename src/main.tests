@@ -734,3 +734,79 @@ test "after an undo, a try is still free on the same route, and only there" with
       == "You have no tries left on this wall.\n{hold_question}"
   })
 }
+
+// A turn of the player's: the answers that led to it, the holds that were marked, and the one set.
+data PlayedTurn { opening: Text, marked: List<Text>, chosen: Text }
+
+// Plays a whole duel with marked holds, and returns the player's turns and all of their answers.
+fn played_duel(arguments: Str, builds: Str, seed: Int) -> (List<PlayedTurn>, Text) {
+  output = transcript(arguments, "{builds}{blind_answers(seed).join("\n")}\n")
+  var turns = List<PlayedTurn>(), answers = "{builds}", marked = List<Text>()
+  for block in output.split_text("\n\n") {
+    if block.starts_with(" 20 |") { marked = marked_holds(block) }
+    if block.contains("\nScore: ") { answers.add("\n") }
+    if block.starts_with("You (") and block.words().list() is [_, _, "set", chosen, ..] {
+      turns.push(PlayedTurn { opening: answers, marked, chosen })
+      answers.add("{chosen}\n")
+    }
+  }
+
+  (turns, answers)
+}
+
+test "looking and taking back leave no trace, at any turn of a duel" with scenarios {
+  set_time_limit(120s)
+  (seed, level) = each((2, "easy"), (5, "normal"), (4, "hard"))
+  arguments = "--seed {seed} --level {level}"
+  with_program(() => {
+    (turns, answers) = played_duel(arguments, "tall\nspringy\n", seed)
+    plain = transcript(arguments, answers)
+    expect plain.contains("Press Enter to leave.") and turns.size >= 4
+
+    for index, turn in turns {
+      other = turn.marked.first_where(name => name != turn.chosen) else turn.chosen
+      review = if index == turns.size / 2 { "review\n" } else { "" }
+      detour = "try {other}\n{other}\ntry {turn.chosen}\n{review}undo\n"
+      output = transcript(arguments, "{turn.opening}{detour}{answers[turn.opening.size..]}")
+
+      // From the undo on, it's the plain duel from that turn's picture on.
+      so_far = transcript(arguments, turn.opening)
+      picture = so_far.split_text("\n\n 20 |").last() else panic("it drew no wall")
+      (_, some(rest)) = output.cut_text("You take back {other}.\n") else panic("it's still on")
+      expect rest == "\n 20 |{plain[so_far.size - picture.size..]}"
+    }
+  })
+}
+
+// Plays a duel with tries and reviews before the referee, and returns what was printed.
+fn refereed_with_looks(seed: Int, level: Level, yours: Build, rivals: Build) -> Text {
+  arguments = "--seed {seed} --level {level.name}"
+  builds = "{yours.name}\n{rivals.name}\n"
+  (_, plain) = played_duel(arguments, builds, seed)
+  var answers = List<Text>()
+  for wall in plain.trim_prefix(builds).trim_end().split_text("\n\n") {
+    // The player saves their tries for the last turn, and then tries the wall's top half too.
+    answers.extend(wall.lines().map(name => "{name}"))
+    last = answers.pop() else panic("they set a hold on each wall")
+    answers.push("try {last}")
+    for row in 11..=20 {
+      for column in 0..11 { answers.push("try {Spot { column, row }.name()}") }
+    }
+
+    answers.extend(["try {last}", "{last}", "review", ""])
+  }
+
+  output = transcript(arguments, "{builds}{answers.join("\n")}\n")
+  referee.check_duel(Duel { seed, level, yours, rivals, answers }, output)
+  output
+}
+
+test "the referee agrees with each try and review of a duel" with scenarios {
+  set_time_limit(120s)
+  with_program(() => {
+    printed = refereed_with_looks(6, :normal, :strong, :bendy)
+      + refereed_with_looks(1, :hard, :tall, :strong)
+    outcomes = [would_win, would_not_win, "no tries left", " (to "]
+    expect outcomes.filter(outcome => not printed.contains(outcome)) == []
+  })
+}

@@ -12,7 +12,16 @@ import ./wall { Hold, Spot, Wall, generate }
 // What the player chose, and what they typed from the first wall on.
 pub data Duel { seed: Int, level: Level, yours: Build, rivals: Build, answers: List<Text> }
 
-type Referee { duel: Duel, lines: List<Text>, next_line: Size = 0, next_answer: Size = 0 }
+type Referee {
+  duel: Duel,
+  lines: List<Text>,
+  next_line: Size = 0,
+  next_answer: Size = 0,
+  tried: List<Route> = [],
+  your_turns: List<YourTurn> = [],
+}
+
+data YourTurn { route: Route, chosen: Hold }
 
 pub fn check_duel(duel: Duel, transcript: Str) {
   (_, some(played)) =
@@ -21,7 +30,10 @@ pub fn check_duel(duel: Duel, transcript: Str) {
   var won = 0, lost = 0, do_you_start = true
   while won < 3 and lost < 3 {
     number = won + lost + 1
-    if number > 1 { referee.wait_for_enter("Press Enter for wall {number}.") }
+    if number > 1 {
+      referee.wait_for_enter("Press Enter for wall {number}.", number - 1)
+    }
+
     referee.check_lines(["", "======== Wall {number} ========"])
 
     have_you_won = referee.check_wall(generate(duel.seed, number), do_you_start)
@@ -34,13 +46,16 @@ pub fn check_duel(duel: Duel, transcript: Str) {
   }
 
   referee.check_lines([if won == 3 { "You win the duel!" } else { "Your rival wins the duel." }])
-  referee.wait_for_enter("Press Enter to leave.")
+  referee.wait_for_enter("Press Enter to leave.", won + lost)
   referee.check_lines(["You untie and go home."])
   expect referee.next_line == referee.lines.size
 }
 
 // Returns whether the player won the wall.
 fn Referee.check_wall(edit self, wall: Wall, do_you_start: Bool) -> Bool {
+  @tried.clear()
+  @your_turns.clear()
+
   var route = Route(wall), is_your_turn = do_you_start, is_matched = true
   while is_matched {
     choices = @options(is_your_turn, wall, route)
@@ -103,14 +118,85 @@ fn Referee.your_hold(edit self, wall: Wall, route: Route, choices: [Hold]) -> Ho
       continue
     }
 
+    if answer.strip_prefix("try ") is some(name) {
+      @check_try(wall, route, choices, at(name))
+      continue
+    }
+
     spot = at(answer)
     if choices.first_where(choice => choice.spot == spot) is some(hold) {
       @check_lines(["", "{@name_of(is_you: true)} set {hold.name()}, and climb it:"])
+      @your_turns.push(YourTurn { route, chosen: hold })
       return hold
     }
 
     @check_refusal(wall, route, spot)
   }
+}
+
+// A hold wins if it tops out, stumps the other climber, or leaves them no hold to set.
+fn Referee.wins(self, is_you: Bool, wall: Wall, route: Route, hold: Hold) -> Bool {
+  hold.spot.row == 20
+    or stamina_left(@build_of(not is_you), route, hold) is none
+    or @options(not is_you, wall, route.with_hold(hold)).is_empty()
+}
+
+fn Referee.check_try(edit self, wall: Wall, route: Route, choices: [Hold], spot: Spot) {
+  hold = choices.first_where(choice => choice.spot == spot) else {
+    @check_refusal(wall, route, spot)
+    return
+  }
+
+  longer = route.with_hold(hold)
+  if @tried.size < 2 { @tried.push_unique(longer) }
+  if not @tried.has(longer) {
+    @check_lines(["You have no tries left on this wall."])
+    return
+  }
+
+  @check_lines(["{@name_of(is_you: true)} try {spot.name()}:"])
+  expect @check_attempt(@duel.yours, longer)
+  @check_lines(["{@name_of(is_you: false)} tries {spot.name()}:"])
+  _ = @check_attempt(@duel.rivals, longer)
+  does_win = @wins(is_you: true, wall, route, hold)
+  @check_lines([
+    if does_win { "That would win the wall." } else { "That wouldn't win at once." },
+    "Tries left on this wall: {2 - @tried.size}.",
+  ])
+}
+
+// The review is of the wall that has just ended.
+fn Referee.check_review(edit self, number: Int) {
+  if @your_turns.is_empty() { @check_lines(["You had no turn on wall {number}."]) }
+
+  wall = generate(@duel.seed, number)
+  for index, turn in copy @your_turns {
+    var wins = List<Text>(), safe = List<Text>(), loses = List<Text>()
+    for hold in lowest_first(@options(is_you: true, wall, turn.route)) {
+      longer = turn.route.with_hold(hold)
+      if @wins(is_you: true, wall, turn.route, hold) {
+        wins.push(hold.spot.name())
+      } else if lowest_first(@options(is_you: false, wall, longer))
+            .first_where(answer => @wins(is_you: false, wall, longer, answer))
+          is some(reply) {
+        loses.push("{hold.spot.name()} (to {reply.spot.name()})")
+      } else {
+        safe.push(hold.spot.name())
+      }
+    }
+
+    from = turn.route.target().spot.name()
+    @check_lines([
+      "Wall {number}, turn {index + 1}, from {from}: you set {turn.chosen.spot.name()}.",
+    ])
+    for (label, names) in [("Wins", wins), ("Safe for now", safe), ("Loses", loses)] {
+      @check_lines(["  {label}: {if names.is_empty() { "none" } else { names.join(", ") }}"])
+    }
+  }
+}
+
+fn lowest_first(holds: [Hold]) -> List<Hold> {
+  holds.sorted_by(hold => (hold.spot.row, hold.spot.column))
 }
 
 fn Referee.check_refusal(edit self, wall: Wall, route: Route, spot: Spot) {
@@ -208,8 +294,14 @@ fn Referee.name_of(self, is_you: Bool) -> Text {
   if is_you { "You ({@duel.yours.name})" } else { "Your rival ({@duel.rivals.name})" }
 }
 
-fn Referee.wait_for_enter(edit self, question: Str) {
-  while @answer_to(question) != "" {}
+fn Referee.wait_for_enter(edit self, question: Str, finished_number: Int) {
+  loop {
+    match @answer_to(question) {
+      "" => return
+      "review" => @check_review(finished_number)
+      else => {}
+    }
+  }
 }
 
 fn Referee.answer_to(edit self, question: Str) -> Text {

@@ -76,7 +76,7 @@ pub fn tell(finished: [Round]) -> Text {
   var turns = List<Text>()
   for index, challenge in round.challenges {
     if challenge.setter != :human { continue }
-    before = round.before(index)
+    before = (copy round).before(index)
     from = before.route.target().spot.name()
     chosen = challenge.hold().spot.name()
     heading = "Wall {number}, turn {turns.size + 1}, from {from}: you set {chosen}."
