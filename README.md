@@ -10,8 +10,8 @@ your rival can't find another way. The first to three walls wins.
 
 Choose your build and your rival's, and then name a hold on each turn. The wall marks the ones that
 you can set, with the stamina that each would leave you. At any prompt, you can also type `wall`,
-`builds`, `help` or `quit`. With `--seed 7`, answer `tall`, `springy`, `g9` and `e14`, and you lose
-the first wall:
+`builds`, `help` or `quit`, or one of the three words below. With `--seed 7`, answer `tall`,
+`springy`, `g9` and `e14`, and you lose the first wall:
 
     Your rival (springy) sets e18 (crimp), and climbs it:
       [10] start
@@ -33,6 +33,25 @@ the first wall:
       The easiest way takes 11 in all, and a tall climber has 10.
 
 The number in brackets is the stamina that's left after that line's moves.
+
+## Try, undo and review
+A hold wins if it tops out, stumps the other climber, or leaves them no hold to set.
+- `try g8` shows both attempts at a hold without setting it, and says whether it would win. You get
+  2 tries on each wall, on your turn to set. It's free to repeat one, or to try a hold that wouldn't
+  count.
+- `undo` takes back your last hold on this wall, and any reply. It works until the next wall begins,
+  even if this one has ended. You get one in each duel, and it gives back no tries.
+- `review` goes through your turns on the last finished wall. It lists the holds that would have
+  won, those that were safe for now, and those that would have left your rival a hold that wins.
+  It's free.
+
+An undo takes a wall's result off the score, even if it decided the duel. The review of the sample
+above ends with the hold that you missed, and the first reply that would have beaten each other one:
+
+    Wall 1, turn 2, from g13: you set e14.
+      Wins: g18
+      Safe for now: none
+      Loses: e14 (to i15), g15 (to e17), g16 (to g18), i16 (to g18), h17 (to g18)
 
 ## The rules
 - You and your rival take turns to add a hold to the route. It has to be higher than the last, and

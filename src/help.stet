@@ -1,6 +1,7 @@
 // The game's own account of its builds and rules.
 import unicode
 import ./body { Build, grip_effort, one_foot_effort, swing_effort }
+import ./history { tries_per_wall }
 import ./round { max_gap_cm }
 import ./wall { Grip, bolt_spacing_cm, start_hold }
 
@@ -61,6 +62,19 @@ pub fn rules() -> Text {
     reach   the most from foot to hand    swing   the most that a hand flies
     tuck    the least that the feet stay below the hands
 
-    Type a hold's name, such as g8, to set it. Or: wall, builds, help, quit.
+    A hold wins if it tops out, stumps the other climber, or leaves them no hold
+    to set.
+    try g8  shows both attempts at a hold without setting it, and says whether it
+            would win. You get {tries_per_wall} tries on each wall, on your turn to set. It's
+            free to repeat one, or to try a hold that wouldn't count.
+    undo    takes back your last hold on this wall, and any reply. It works until
+            the next wall begins, even if this one has ended. You get one in each
+            duel, and it gives back no tries.
+    review  goes through your turns on the last finished wall. It lists the holds
+            that would have won, those that were safe for now, and those that
+            would have left your rival a hold that wins. It's free.
+
+    Type a hold's name, such as g8, to set it.
+    Or: try, undo, review, wall, builds, help, quit.
     """
 }

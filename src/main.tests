@@ -156,8 +156,23 @@ fn reply_to(word: Str, so_far: Str) -> Text {
         .last()
         .map(picture => "\n{picture}\n\n")
       else "There's no wall yet.\n"
+    "try" if so_far.ends_with(hold_question) => {
+      example = marked_holds(reply_to("wall", so_far))
+          .min_by(name => (name.size, name[1..], name[..1]))
+        else panic("the player has a hold to set")
+      "Type a hold's name, such as {example}. Or: wall, builds, help, quit.\n"
+    }
+    "try" => "You can only try a hold on your turn to set.\n"
+    "undo" => "There's nothing to take back.\n"
+    "review" if so_far.contains("= Wall 3 =") => last_wall_review
+    "review" if so_far.contains("\nScore: ") => sample_review
+    "review" => "No wall has finished yet.\n"
     else => panic("help offers {word}, so this test has to say what it does")
   }
+}
+
+fn has_set_on_this_wall(so_far: Str) -> Bool {
+  so_far.split_text("======== Wall ").last() is some(wall) and wall.contains("(tall) set ")
 }
 
 test "every word that help offers works at every prompt, and uses up no answer" with scenarios {
@@ -182,6 +197,8 @@ test "every word that help offers works at every prompt, and uses up no answer" 
       output = transcript(arguments, "{before}{word}\n{lines[count..].join("")}")
       if word == "quit" {
         expect output == stopped
+      } else if word == "undo" and has_set_on_this_wall(so_far) {
+        expect output.starts_with("{so_far}You take back ")
       } else {
         expect output == "{so_far}{reply_to(word, so_far)}{question}\n{plain[so_far.size..]}"
       }
@@ -212,9 +229,10 @@ test "help gives the rules on crossing, the top row and the first hold" with sce
 }
 
 test "help gives every rule that README.md lists" with scenarios {
-  section = readme.split_text("\n\n").first_where(block => block.starts_with("## The rules\n"))
+  heading = each("## The rules", "## Try, undo and review")
+  section = readme.split_text("\n\n").first_where(block => block.starts_with("{heading}\n"))
     else panic("README.md has no rules")
-  listed = on_one_line(section.trim_prefix("## The rules").replace("\n- ", " "))
+  listed = on_one_line(section.trim_prefix(heading).replace("\n- ", " ").replace("`", ""))
   rules = listed.trim_suffix(".").split_text(". ").list()
   with_program(() => {
     printed = on_one_line(transcript("", "help\n"))
@@ -234,10 +252,11 @@ test "the builds are printed with README.md's numbers" with scenarios {
 }
 
 test "README.md's sample is what the program prints" with scenarios {
-  sample = readme.split_text("\n\n").first_where(block => block.starts_with("    Your rival"))
+  start = each("    Your rival", "    Wall 1")
+  sample = readme.split_text("\n\n").first_where(block => block.starts_with(start))
     else panic("README.md has no sample")
   with_program(() => {
-    output = transcript("--seed 7", "tall\nspringy\ng9\ne14\n")
+    output = transcript("--seed 7", "tall\nspringy\ng9\ne14\nreview\n")
     expect output.contains(sample.lines().map(line => line[4..]).join("\n"))
   })
 }
@@ -581,16 +600,18 @@ test "review goes through the last finished wall, until another finishes" with s
   })
 }
 
+const last_wall_review = """
+  Wall 3, turn 1, from f6: you set j9.
+    Wins: none
+    Safe for now: c7, d7, e7, h8, i8, d9, f10, h10
+    Loses: j9 (to i13)
+
+  """
+
 test "review works on the duel's last wall" with scenarios {
   with_program(() => {
-    expect replies("--seed 9 --level hard", lost_duel, ["review"])[0] == """
-      Wall 3, turn 1, from f6: you set j9.
-        Wins: none
-        Safe for now: c7, d7, e7, h8, i8, d9, f10, h10
-        Loses: j9 (to i13)
-      Press Enter to leave.
-
-      """
+    expect replies("--seed 9 --level hard", lost_duel, ["review"])[0]
+      == "{last_wall_review}Press Enter to leave.\n"
   })
 }
 
