@@ -99,6 +99,14 @@ each hand, and at least the *tuck* below it. In a swing, neither hand travels mo
   to match its first hold.
 - A wall ends only when a climber has no way up to the other's hold, or has no hold to set. That
   climber sets first on the next wall, and the player does on the first.
+- `try` and `review` find that a hold wins just when it tops out, stumps the other climber or leaves
+  them no hold to set. Setting such a hold leaves them stuck or with no hold, and no other does.
+- For a turn, `review` rates every hold that could have been set, and no other. After a safe hold
+  your rival has none that wins, and the reply that's named for a losing hold does win.
+- A try is refused for want of tries just when two others have been made, and it isn't a repeat.
+- An undo is allowed just when it's unspent and you have a hold on this wall. It leaves the same wall
+  and builds, the holds from before your last, and your turn to set. It gives back no try. One that's
+  refused changes nothing.
 
 The proofs stop at those decisions, and say nothing of the text that's read or printed. They cover
 calls that return, so they don't rule out a crash or a search that never ends.
@@ -115,10 +123,15 @@ sequence. It's proved that this check only ever refuses a move for lack of stami
   the options it asks the proved search.
 - That the duel follows those decisions: it plays the hold that was chosen, at the level that was
   asked for, and a wall does end at the first hold that isn't matched.
+- That looking and taking back leave no trace on the walls, your rival's holds or the score. At each
+  of your turns in a duel on each level, a detour has to leave the rest of the duel the same.
+- What `try` and `review` print, which wall and turns are reviewed, the order of the holds, and that
+  the reply that's named is the first. The referee checks these in two more duels, and counts the
+  tries on each wall.
 - That a climber who can't reach is shown as close as their stamina gets them, and the distances
   that explain it. These are compared with the model.
 - How many options easy and normal weigh, and the rest of what the computer prefers.
 - The rest of what's on a wall, and that a seed repeats.
 - The prompts, the command line and the exit codes. Each word that `help` offers is tried at each
   kind of prompt.
-- That the program prints this page's rules, table and sample. The tests read them from here.
+- That the program prints this page's rules, table and samples. The tests read them from here.

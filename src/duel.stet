@@ -55,6 +55,11 @@ fn play_wall(
   edit rng: Rng,
   edit history: History,
 ) {
+  // An undo goes back to the same wall, with the same climbers.
+  claim before play_round(_, next, _, _, _) {
+    next.builds == old round.builds and next.wall == old round.wall
+  }
+
   claim if succeeds {
     last verdict(ended, _) returned _ and ended.setter == round.setter
   }

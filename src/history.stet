@@ -22,6 +22,8 @@ pub type History {
   pub readonly rng_at_last_hold: Rng,
 }
   claim @tried.size <= 2
+  // A spent undo never comes back.
+  claim every method { old @has_undo or not @has_undo }
 
 pub fn History.new(rng: Rng) -> History { History { rng_at_last_hold: rng } }
 

@@ -229,6 +229,11 @@ pub fn Round.set(edit self, spot: Spot) -> Turn {
     (result.answer is :finished(_)) == can_climb(@builds.of(@setter), @route)
   }
 
+  // A hold that's said to win does end the round, and no other does.
+  claim if succeeds {
+    (old self).is_won_by(spot) == (result.answer is not :finished(_) or @has_no_hold_to_set())
+  }
+
   challenge = @try_out(spot)
   self = @after(challenge)
   Turn { challenge, answer: attempt(@builds.of(@setter), @route) }
