@@ -1,7 +1,7 @@
 # Notes
 
 ## Open questions
-None.
+- Is a jug the right way to open a wall for a very tired rival? With `--rival-stamina` at 1, 2 or 3, some walls have no first hold that both climbers can climb. By rule 7 none would count, so whoever opens would lose without a turn, which rule 8 forbids. On just those walls, one hold above the start becomes a jug, so the seed's wall differs by that hold. The other ways out are to deal another wall, or to refuse so low a stamina.
 
 ## Rules that must always hold
 1. A challenge counts only if its setter can climb it.
@@ -9,18 +9,22 @@ None.
 3. A climber moves one limb at a time, except in a swing.
 4. The computer never sets a hold that it can't reach.
 5. Nobody is called stuck when there's a way up.
-6. The same seed and the same answers give the same duel.
+6. The same seed, options and answers give the same duel.
 7. Nobody loses a wall by failing to match its first hold, which counts only if both climbers can climb it.
 8. Whoever opens a wall has a hold to set.
 9. A hard rival that has a hold which wins the wall before the player can set another sets such a hold.
 10. Every word that `help` offers works at every prompt, and never uses up the player's answer. The question is asked again, unless the player quit or took a hold back.
 11. `try` and `review` tell the truth. A hold that they say wins does win when it's set, no other wins at once, and after a safe hold the rival has none that wins.
 12. Looking and taking back leave no trace. At every level, the walls, the rival's holds and the score are just what they'd be if the player had set only the holds that still stand.
+13. With `--rival-stamina N`, the rival never spends more than N stamina on a climb, and is never called too tired when N is enough.
+14. Giving the rival just the stamina that their build already has changes no wall, hold or score.
 
 ## Other rules that a player would notice
 - To reach a hold is to get one hand on it, from the start and with full stamina.
 - A climber may skip holds.
 - A first hold that both can climb counts, even if it can't be added to. So a wall can, rarely, be won before the loser has had a turn.
+- If a wall has no first hold that both can climb, the leftmost hold from d7 to h7 becomes a jug, which anyone can climb with 1 stamina. Nothing is said about it.
+- With `--rival-stamina N`, "In this duel, your rival has N stamina." follows the table of builds wherever it's printed, and a rival who's too tired is told of as "your rival has N". Both hold even if N is their build's own.
 - The two climbers can't have the same build. The seed suggests the rival's, which Enter accepts.
 - The player sets first on wall 1. After that, the last wall's loser does.
 - A hold that's mistyped or doesn't count is explained, and costs no turn. If the player can't climb it, they're shown their own attempt alone. If it's a first hold that only their rival can't climb, they're shown the rival's.
