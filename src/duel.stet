@@ -166,8 +166,9 @@ fn human_turn(
         }
         :try_hold(name) if parse_spot(name) is some(spot) => try_hold(round, spot, edit history)
         :undo => if undo(edit round, edit rng, edit history) { break }
-        :enter | :other(_) | :try_hold(_) =>
-          Console.print("Type a hold's name, such as {example}. Or: wall, builds, help, quit.")
+        :enter | :other(_) | :try_hold(_) => Console.print(
+          "Type a hold's name, such as {example}. Or: try, undo, review, wall, builds, help, quit."
+        )
       }
     }
   }

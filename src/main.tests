@@ -160,7 +160,7 @@ fn reply_to(word: Str, so_far: Str) -> Text {
       example = marked_holds(reply_to("wall", so_far))
           .min_by(name => (name.size, name[1..], name[..1]))
         else panic("the player has a hold to set")
-      "Type a hold's name, such as {example}. Or: wall, builds, help, quit.\n"
+      "Type a hold's name, such as {example}. Or: try, undo, review, wall, builds, help, quit.\n"
     }
     "try" => "You can only try a hold on your turn to set.\n"
     "undo" => "There's nothing to take back.\n"
@@ -267,9 +267,21 @@ test "a hold that can't be set is explained, and costs no turn" with scenarios {
     expect output.contains("There's no hand hold at a1.\n")
     expect output.contains("The new hold has to be higher than f6.\n")
     expect output.contains("c20 is 358 cm from f6, and the limit is 125.\n")
-    expect output.contains("Type a hold's name, such as e7. Or: wall, builds, help, quit.\n")
+    expect output.contains(
+      "Type a hold's name, such as e7. Or: try, undo, review, wall, builds, help, quit.\n"
+    )
     expect output.count("  6 |       .     . [U]               |\n") >= 2
     expect output.contains("You (bendy) set g8 (jug), and climb it:\n")
+  })
+}
+
+test "a mistyped hold is answered with every word that help offers" with scenarios {
+  with_program(() => {
+    expect replies("--seed 7", "tall\nspringy\n", ["zz"])[0] == """
+      Type a hold's name, such as e7. Or: try, undo, review, wall, builds, help, quit.
+      Which hold do you set?
+
+      """
   })
 }
 

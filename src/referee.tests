@@ -114,7 +114,9 @@ fn Referee.your_hold(edit self, wall: Wall, route: Route, choices: [Hold]) -> Ho
     answer = @answer_to("Which hold do you set?")
     if answer.is_empty() {
       example = choices[0].spot.name()
-      @check_lines(["Type a hold's name, such as {example}. Or: wall, builds, help, quit."])
+      @check_lines([
+        "Type a hold's name, such as {example}. Or: try, undo, review, wall, builds, help, quit.",
+      ])
       continue
     }
 
