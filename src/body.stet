@@ -17,6 +17,14 @@ pub table Build | span: u8 | reach: u8 | stride: u8 | tuck: u8 | swing: u8 | sta
   bendy         | 160      | 180       | 175        | 50       | 100       | 9
 }
 
+pub type Stamina = Int where 1 <= it <= 20
+
+// A body, and the stamina that it starts every climb with.
+pub data Climber { build: Build, stamina: Stamina }
+
+// A climber with their build's usual stamina.
+pub fn Climber.new(build: Build) -> Climber { Climber { build, stamina: build.stamina } }
+
 // The stamina that it takes to put a hand on a hold.
 pub table grip_effort(build: Build, grip: Grip) -> u8 {
   _        | :jug    => 1

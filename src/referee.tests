@@ -1,6 +1,6 @@
 // Follows a duel from its answers and its printed text, and accounts for each line. It keeps its
 // own turns, route and score, and uses none of the game's code for them.
-import ./body { Build }
+import ./body { Build, Climber }
 import ./computer { Level }
 import ./fixtures { at }
 import ./model { whole_cm }
@@ -68,12 +68,12 @@ fn Referee.check_wall(edit self, wall: Wall, do_you_start: Bool) -> Bool {
     }
 
     route.holds.push(hold)
-    expect @check_attempt(@build_of(is_your_turn), route)
+    expect @check_attempt(is_your_turn, route)
 
     is_your_turn = not is_your_turn
     verb = if is_your_turn { "try" } else { "tries" }
     @check_lines(["{@name_of(is_your_turn)} {verb} to match it:"])
-    is_matched = @check_attempt(@build_of(is_your_turn), route)
+    is_matched = @check_attempt(is_your_turn, route)
   }
 
   @check_picture(route, [])
@@ -94,8 +94,8 @@ fn verdict(have_you_lost: Bool, is_matched: Bool, last: Spot) -> Text {
 }
 
 // The model is too slow to try every option, so this asks the search, whose answer is proved.
-fn stamina_left(build: Build, route: Route, hold: Hold) -> Int? {
-  :finished(climb) = attempt(build, route.with_hold(hold)) else return none
+fn stamina_left(climber: Climber, route: Route, hold: Hold) -> Int? {
+  :finished(climb) = attempt(climber, route.with_hold(hold)) else return none
   climb.stamina()
 }
 
@@ -104,7 +104,7 @@ fn Referee.options(self, is_you: Bool, wall: Wall, route: Route) -> List<Hold> {
   last = route.target().spot
   near = wall.holds.filter(hold => hold.spot.row > last.row and whole_cm(hold.spot, last) <= 125)
   climbers: List<Bool> = if route.holds.size == 1 { [true, false] } else { [is_you] }
-  near.filter(hold => climbers.all(who => stamina_left(@build_of(who), route, hold) is not none))
+  near.filter(hold => climbers.all(who => stamina_left(@climber(who), route, hold) is not none))
 }
 
 // The player's hold is the first option that they name. Each answer before it is refused.
@@ -139,7 +139,7 @@ fn Referee.your_hold(edit self, wall: Wall, route: Route, choices: [Hold]) -> Ho
 // A hold wins if it tops out, stumps the other climber, or leaves them no hold to set.
 fn Referee.wins(self, is_you: Bool, wall: Wall, route: Route, hold: Hold) -> Bool {
   hold.spot.row == 20
-    or stamina_left(@build_of(not is_you), route, hold) is none
+    or stamina_left(@climber(not is_you), route, hold) is none
     or @options(not is_you, wall, route.with_hold(hold)).is_empty()
 }
 
@@ -157,9 +157,9 @@ fn Referee.check_try(edit self, wall: Wall, route: Route, choices: [Hold], spot:
   }
 
   @check_lines(["{@name_of(is_you: true)} try {spot.name()}:"])
-  expect @check_attempt(@duel.yours, longer)
+  expect @check_attempt(is_you: true, longer)
   @check_lines(["{@name_of(is_you: false)} tries {spot.name()}:"])
-  _ = @check_attempt(@duel.rivals, longer)
+  _ = @check_attempt(is_you: false, longer)
   does_win = @wins(is_you: true, wall, route, hold)
   @check_lines([
     if does_win { "That would win the wall." } else { "That wouldn't win at once." },
@@ -213,13 +213,13 @@ fn Referee.check_refusal(edit self, wall: Wall, route: Route, spot: Spot) {
     @check_lines(["The new hold has to be higher than {last.name()}."])
   } else if cm > 125 {
     @check_lines(["{spot.name()} is {cm} cm from {last.name()}, and the limit is 125."])
-  } else if stamina_left(@duel.yours, route, hold) is not none {
+  } else if stamina_left(@climber(is_you: true), route, hold) is not none {
     @check_lines(["{@name_of(is_you: false)} tries {spot.name()}:"])
-    expect not @check_attempt(@duel.rivals, route.with_hold(hold))
+    expect not @check_attempt(is_you: false, route.with_hold(hold))
     @check_lines(["A wall's first hold has to be one that you can both climb."])
   } else {
     @check_lines(["{@name_of(is_you: true)} try {spot.name()}:"])
-    expect not @check_attempt(@duel.yours, route.with_hold(hold))
+    expect not @check_attempt(is_you: true, route.with_hold(hold))
     @check_lines(["You can't climb it, so it doesn't count."])
   }
 }
@@ -247,12 +247,12 @@ fn Referee.rivals_hold(edit self, wall: Wall, route: Route, choices: [Hold]) -> 
 // hard, the next best is to leave them no hold to set.
 fn Referee.rivals_lead(self, wall: Wall, route: Route, hold: Hold) -> Int {
   if hold.spot.row == 20 { return Int.max_value() }
-  yours = stamina_left(@duel.yours, route, hold) else return Int.max_value()
+  yours = stamina_left(@climber(is_you: true), route, hold) else return Int.max_value()
   if @duel.level == :hard and @options(is_you: true, wall, route.with_hold(hold)).is_empty() {
     return Int.max_value() - 1
   }
 
-  (stamina_left(@duel.rivals, route, hold) else panic("it's an option")) - yours
+  (stamina_left(@climber(is_you: false), route, hold) else panic("it's an option")) - yours
 }
 
 // The picture marks just the route and the player's options, with the stamina that each leaves.
@@ -277,19 +277,20 @@ fn columns_marked(cells: Str, mark: u8) -> List<Int> {
 }
 
 fn Referee.label(self, route: Route, hold: Hold) -> Text {
-  left = stamina_left(@duel.yours, route, hold) else panic("it's an option")
+  left = stamina_left(@climber(is_you: true), route, hold) else panic("it's an option")
   "  {hold.spot.name()}: {left} left"
 }
 
 // Returns whether the climber finished.
-fn Referee.check_attempt(edit self, build: Build, route: Route) -> Bool {
+fn Referee.check_attempt(edit self, is_you: Bool, route: Route) -> Bool {
   count = @lines[@next_line..].find_where(line => not line.starts_with("  "))
     else panic("the duel ends in an attempt")
-  replay.check_attempt(build, route, @take_lines(count))
+  replay.check_attempt(@climber(is_you), route, @take_lines(count))
 }
 
-fn Referee.build_of(self, is_you: Bool) -> Build {
-  if is_you { @duel.yours } else { @duel.rivals }
+fn Referee.climber(self, is_you: Bool) -> Climber {
+  build = if is_you { @duel.yours } else { @duel.rivals }
+  Climber { build, stamina: build.stamina }
 }
 
 fn Referee.name_of(self, is_you: Bool) -> Text {

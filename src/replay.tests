@@ -1,14 +1,15 @@
 // Replays one printed attempt in the plain model of the rules.
-import ./body { Build }
+import ./body { Build, Climber }
 import ./fixtures { at }
 import ./model { Limbs, whole_cm }
 import ./route { Route }
 import ./wall { Hold, Spot }
 
 // Checks every line, and returns whether the climber finished.
-pub fn check_attempt(build: Build, route: Route, lines: [Text]) -> Bool {
-  expect stamina_on(lines[0]) == build.stamina and lines[0].ends_with("] start")
-  var limbs = model.start, stamina = Int(build.stamina), next_line = 1
+pub fn check_attempt(climber: Climber, route: Route, lines: [Text]) -> Bool {
+  build = climber.build
+  expect stamina_on(lines[0]) == climber.stamina and lines[0].ends_with("] start")
+  var limbs = model.start, stamina = Int(climber.stamina), next_line = 1
   while lines[next_line].starts_with("  [") {
     for move in lines[next_line][7..].split_text(", ") {
       (after, effort) = make(build, route, limbs, move)
@@ -28,9 +29,9 @@ pub fn check_attempt(build: Build, route: Route, lines: [Text]) -> Bool {
 
   ways = model.easiest_ways(build, route)
   if model.easiest_finish(route, ways) is some((needed, _)) {
-    check_too_tired(build, route, limbs, stamina, needed, ending)
+    check_too_tired(climber, route, limbs, stamina, needed, ending)
   } else {
-    affordable = ways.filter((_, way) => way.0 <= build.stamina).keys()
+    affordable = ways.filter((_, way) => way.0 <= climber.stamina).keys()
     check_closest(build, route.target(), limbs, affordable)
     check_out_of_reach(build, route.target(), limbs, ending)
   }
@@ -39,7 +40,7 @@ pub fn check_attempt(build: Build, route: Route, lines: [Text]) -> Bool {
 }
 
 fn check_too_tired(
-  build: Build,
+  climber: Climber,
   route: Route,
   limbs: Limbs,
   stamina: Int,
@@ -47,12 +48,12 @@ fn check_too_tired(
   ending: [Text],
 ) {
   (next, _) = ending[1].trim_prefix("  Next is ").cut(',')
-  (_, effort) = make(build, route, limbs, next)
-  expect effort > stamina and needed > build.stamina
+  (_, effort) = make(climber.build, route, limbs, next)
+  expect effort > stamina and needed > climber.stamina
   expect ending == [
     "{stuck_at(limbs)}: too tired.",
     "  Next is {next}, which takes {effort} stamina, with {stamina} left.",
-    "  The easiest way takes {needed} in all, and a {build.name} climber has {build.stamina}.",
+    "  The easiest way takes {needed} in all, and a {climber.build.name} climber has {climber.stamina}.",
   ]
 }
 

@@ -1,6 +1,6 @@
 // One wall's worth of the duel: the climbers take turns to add a hold, until one of them can't go
 // on.
-import ./body { Build }
+import ./body { Build, Climber }
 import ./climb { Climb }
 import ./route { Route }
 import ./rulebook { can_climb, may_follow, anyone_climbs_an_easy_opener }
@@ -18,12 +18,14 @@ pub fn Player.other(self) -> Player {
 
 pub data Builds { human: Build, computer: Build }
 
-pub fn Builds.of(self, player: Player) -> Build {
+pub fn Builds.of(self, player: Player) -> Climber {
   // The claims below use this function to say whose body a climb is in.
-  claim if player == :human { result == @human }
-  claim if player == :computer { result == @computer }
+  claim if player == :human { result == Climber { build: @human, stamina: @human.stamina } }
+  claim if player == :computer {
+    result == Climber { build: @computer, stamina: @computer.stamina }
+  }
 
-  if player is :human { @human } else { @computer }
+  Climber(if player is :human { @human } else { @computer })
 }
 
 // A hold that counts, with its setter's own way up to it.
@@ -50,13 +52,14 @@ pub type Round {
   // Every hold but the start was climbed by its setter, with only the holds that were on by then.
   claim @route.holds.size == @challenges.size + 1
   claim every i, challenge in @challenges {
-    challenge.climb.build == @builds.of(challenge.setter)
+    challenge.climb.climber == @builds.of(challenge.setter)
       and challenge.climb.route.holds == @route.holds[..i + 2]
       and challenge.climb.route.chips == @route.chips
   }
   // Nobody is stumped by the first hold.
   claim if @challenges.first() is some(opener) {
-    can_climb(@builds.human, opener.climb.route) and can_climb(@builds.computer, opener.climb.route)
+    can_climb(@builds.of(:human), opener.climb.route)
+      and can_climb(@builds.of(:computer), opener.climb.route)
   }
   // The route has only what's on this wall, and each hold is placed by the rules.
   claim @route.holds[0] == start_hold and @route.chips == @wall.chips
@@ -82,8 +85,8 @@ pub proof fn opener_has_a_hold(round: Round) {
       is some(easy) {
     if round.wall.holds.first_where(hold => hold.spot == easy.spot) is some(opener) {
       route = Route { holds: round.route.holds + [opener], chips: round.wall.chips }
-      anyone_climbs_an_easy_opener(round.builds.human, route)
-      anyone_climbs_an_easy_opener(round.builds.computer, route)  // A first hold needs both.
+      anyone_climbs_an_easy_opener(round.builds.of(:human), route)
+      anyone_climbs_an_easy_opener(round.builds.of(:computer), route)  // A first hold needs both.
     }
   }
 }
@@ -99,24 +102,25 @@ fn Round.misplacement(self, spot: Spot) -> Refusal? {
 // wall's holds.
 pub spec fn Round.is_fair(self, challenge: Challenge) -> Bool {
   challenge.setter == @setter
-    and challenge.climb.build == @builds.of(@setter)
+    and challenge.climb.climber == @builds.of(@setter)
     and challenge.climb.route.holds == @route.holds + [challenge.hold()]
     and challenge.climb.route.chips == @route.chips
     and @wall.holds.first_where(hold => hold.spot == challenge.hold().spot) == challenge.hold()
 }
 
-// The wall has a hold there that may come next on the route, and the build has a way up to it.
-pub spec fn can_add(wall: Wall, build: Build, route: Route, spot: Spot) -> Bool {
+// The wall has a hold there that may come next on the route, and the climber has a way up to it.
+pub spec fn can_add(wall: Wall, climber: Climber, route: Route, spot: Spot) -> Bool {
   hold = wall.holds.first_where(candidate => candidate.spot == spot) else return false
   may_follow(route.holds[route.holds.size - 1].spot, spot)
-    and can_climb(build, Route { holds: route.holds + [hold], chips: wall.chips })
+    and can_climb(climber, Route { holds: route.holds + [hold], chips: wall.chips })
 }
 
 // The setter can add it, and if it's the wall's first hold, so can the other climber.
 pub spec fn Round.can_set(self, spot: Spot) -> Bool {
   can_add(@wall, @builds.of(@setter), @route, spot)
     and if @route.holds.size == 1 {
-      can_add(@wall, @builds.human, @route, spot) and can_add(@wall, @builds.computer, @route, spot)
+      can_add(@wall, @builds.of(:human), @route, spot)
+        and can_add(@wall, @builds.of(:computer), @route, spot)
     }
 }
 
@@ -243,8 +247,8 @@ pub fn Round.set(edit self, spot: Spot) -> Turn {
 // set.
 pub spec fn is_winning_hold(
   wall: Wall,
-  setter: Build,
-  other: Build,
+  setter: Climber,
+  other: Climber,
   route: Route,
   spot: Spot,
 ) -> Bool {

@@ -16,8 +16,8 @@ const small_wall = wall_of([
 test "a hold that both can climb stays on, and the turn passes" {
   var round = Round(small_wall, builds, :human)
   turn = round.set(at("e7"))
-  expect turn.challenge.climb.build == :tall
-  expect turn.answer is :finished(climb) and climb.build == :springy
+  expect turn.challenge.climb.climber == Climber(:tall)
+  expect turn.answer is :finished(climb) and climb.climber == Climber(:springy)
   expect round.setter == :computer and round.route.target() == hold("e7", :jug)
 }
 

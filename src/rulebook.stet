@@ -1,6 +1,6 @@
 // The rules of climbing as README.md words them, for claims to use. They're kept apart from the
 // code that applies them, so that one slip can't change both.
-import ./body { Build, Move, Pose, grip_effort, start_pose, swing_effort }
+import ./body { Build, Climber, Move, Pose, grip_effort, start_pose, swing_effort }
 import ./route { Route }
 import ./wall { Spot }
 
@@ -157,11 +157,11 @@ pub spec fn is_way_up(build: Build, route: Route, moves: [Move]) -> Bool {
   is_sequence(build, route, moves) and is_finish(route, end_of(moves))
 }
 
-// There's a way up that the build has the stamina for.
-pub spec fn can_climb(build: Build, route: Route) -> Bool {
+// There's a way up that the climber has the stamina for.
+pub spec fn can_climb(climber: Climber, route: Route) -> Bool {
   opaque
   any way: List<Move> {
-    is_way_up(build, route, way) and total_price(build, way) <= build.stamina
+    is_way_up(climber.build, route, way) and total_price(climber.build, way) <= climber.stamina
   }
 }
 
@@ -174,14 +174,15 @@ pub spec fn begins_a_way_up(build: Build, route: Route, moves: [Move], total: In
 }
 
 // It takes one move of the nearer hand.
-pub proof fn anyone_climbs_an_easy_opener(build: Build, route: Route) {
+pub proof fn anyone_climbs_an_easy_opener(climber: Climber, route: Route) {
   spec opener = route.holds[route.holds.size - 1]
 
   require opener.spot.row == 7 and 3 <= opener.spot.column <= 7
+  require grip_effort(climber.build, opener.grip) <= climber.stamina
 
-  claim can_climb(build, route)
+  claim can_climb(climber, route)
 
   spec move = Move.hand(if opener.spot.column < 5 { :left } else { :right }, opener)
   spec way: List<Move> = [move]
-  prove is_way_up(build, route, way) and total_price(build, way) <= build.stamina
+  prove is_way_up(climber.build, route, way) and total_price(climber.build, way) <= climber.stamina
 }

@@ -1,7 +1,7 @@
 // Searches hand and foot positions for the least tiring way to a route's newest hold.
 part proofs/search
 
-import ./body { Build, Move, Pose, Side, start_pose }
+import ./body { Build, Climber, Move, Pose, Side, start_pose }
 import ./climb { Climb }
 import ./gap
 import ./route { Route }
@@ -17,23 +17,24 @@ pub type Attempt =
   // There's no way at any cost. The climb goes as close as the climber's stamina allows.
   | out_of_reach(Climb)
 
-// However it ends, its moves are this build's, on this route.
-pub spec fn Attempt.is_by(self, build: Build, route: Route) -> Bool {
+// However it ends, its moves are this climber's, on this route.
+pub spec fn Attempt.is_by(self, climber: Climber, route: Route) -> Bool {
   match self {
     :finished(climb) | :too_tired(climb, _, _) | :out_of_reach(climb) =>
-      climb.build == build and climb.route == route
+      climb.climber == climber and climb.route == route
   }
 }
 
 // No way up, of any length, would have done better.
-pub spec fn Attempt.is_best(self, build: Build, route: Route) -> Bool {
+pub spec fn Attempt.is_best(self, climber: Climber, route: Route) -> Bool {
+  build = climber.build
   every way: List<Move> {
     if is_way_up(build, route, way) {
       match self {
-        :finished(climb) => climb.stamina() > build.stamina - total_price(build, way)
-          or (climb.stamina() == build.stamina - total_price(build, way)
+        :finished(climb) => climb.stamina() > climber.stamina - total_price(build, way)
+          or (climb.stamina() == climber.stamina - total_price(build, way)
             and climb.steps.size <= way.size)
-        :too_tired(_, _, needed) => build.stamina < needed <= total_price(build, way)
+        :too_tired(_, _, needed) => climber.stamina < needed <= total_price(build, way)
         :out_of_reach(_) => false
       }
     }
@@ -47,43 +48,44 @@ data Link { previous: Size, move: Move }
 // The easiest way to each pose that was found. The last one is the finish, if there is one.
 data Exploration { visits: List<Visit>, is_finished: Bool }
 
-pub fn attempt(build: Build, route: Route) -> Attempt {
-  claim result.is_by(build, route)
+pub fn attempt(climber: Climber, route: Route) -> Attempt {
+  claim result.is_by(climber, route)
   claim if result is :finished(climb) { climb.is_finished() }
 
   // Nobody is called stuck when there's a way up.
-  claim (result is :finished(_)) == can_climb(build, route)
-  claim result.is_best(build, route)
+  claim (result is :finished(_)) == can_climb(climber, route)
+  claim result.is_best(climber, route)
 
   // A climber who's too tired stops on a real way up, at the first move that they can't pay for.
   claim if result is :too_tired(climb, next, needed) {
-    price(build, climb.pose(), next) > climb.stamina()
-      and begins_a_way_up(build, route, climb.steps.map(step => step.move) + [next], needed)
+    price(climber.build, climb.pose(), next) > climb.stamina()
+      and begins_a_way_up(climber.build, route, climb.steps.map(step => step.move) + [next], needed)
   }
 
+  build = climber.build
   found = explore(build, route)
   end = if found.is_finished {
     found.visits[found.visits.size - 1]
   } else {
-    found.closest(build, route)
+    found.closest(climber, route)
   }
 
   moves = found.moves_to(end)
   proof trail_is_a_sequence(build, route, found.visits, end)
 
-  var climb = Climb(build, route)
+  var climb = Climb(climber, route)
   for index, move in moves {
     invariant climb.steps.map(step => step.move) == moves[..index]
     invariant climb.pose() == end_of(moves[..index])
-    invariant climb.stamina() == build.stamina - total_price(build, moves[..index])
+    invariant climb.stamina() == climber.stamina - total_price(build, moves[..index])
 
     proof prefix_is_a_sequence(build, route, moves, index + 1)
     prove is_allowed(build, route, climb.pose(), move)
     prove total_price(build, moves[..index]) + price(build, climb.pose(), move) <= end.effort
     if climb.make(move) { continue }
 
-    prove end.effort > build.stamina  // So the panic below is never reached.
-    if end.effort <= build.stamina { panic("the search made a move that the rules refuse") }
+    prove end.effort > climber.stamina  // So the panic below is never reached.
+    if end.effort <= climber.stamina { panic("the search made a move that the rules refuse") }
     proof prefix_begins_a_way_up(build, route, moves, index + 1)
     prove climb.steps.map(step => step.move) + [move] == moves[..index + 1]
     return :too_tired(climb, move, end.effort)
@@ -227,9 +229,9 @@ fn limb_moves(side: Side, route: Route) -> List<Move> {
   moves
 }
 
-fn Exploration.closest(self, build: Build, route: Route) -> Visit {
-  affordable = @visits.filter(visit => visit.effort <= build.stamina)
-  affordable.min_by(visit => gap.shortfalls_cm(build, visit.pose, route.target()))
+fn Exploration.closest(self, climber: Climber, route: Route) -> Visit {
+  affordable = @visits.filter(visit => visit.effort <= climber.stamina)
+  affordable.min_by(visit => gap.shortfalls_cm(climber.build, visit.pose, route.target()))
     else panic("the start takes no effort")
 }
 

@@ -14,7 +14,7 @@ pub fn tell(attempt: Attempt) -> List<Text> {
 
 // Each line has the footwork for one hand move or swing, after the stamina that it leaves.
 fn sequence(climb: Climb) -> List<Text> {
-  var lines: List<Text> = [line(climb.build.stamina, "start")], moves = List<Text>()
+  var lines: List<Text> = [line(climb.climber.stamina, "start")], moves = List<Text>()
   for step in climb.steps {
     moves.push(describe(step.move))
     if step.move is :foot(_, _) { continue }
@@ -46,11 +46,11 @@ fn stuck_at(pose: Pose) -> Text {
 }
 
 fn why_too_tired(climb: Climb, next: Move, needed: Int) -> List<Text> {
-  effort = climb.build.effort(climb.pose(), next)
+  effort = climb.climber.build.effort(climb.pose(), next)
   [
     "{stuck_at(climb.pose())}: too tired.",
     "  Next is {describe(next)}, which takes {effort} stamina, with {climb.stamina()} left.",
-    "  The easiest way takes {needed} in all, and a {climb.build.name} climber has {climb.build.stamina}.",
+    "  The easiest way takes {needed} in all, and a {climb.climber.build.name} climber has {climb.climber.stamina}.",
   ]
 }
 
@@ -59,9 +59,9 @@ fn why_out_of_reach(climb: Climb) -> List<Text> {
   target = climb.route.target()
   [
     "{stuck_at(pose)}: {target.spot.name()} is out of reach.",
-    gap.stretch(climb.build, pose, target).map(why_short)
+    gap.stretch(climb.climber.build, pose, target).map(why_short)
       else "  There's no foot on to stretch from.",
-    gap.swing(climb.build, pose, target).map(why_short)
+    gap.swing(climb.climber.build, pose, target).map(why_short)
       else "  Nobody can catch a {target.grip.name} in a swing.",
   ]
 }

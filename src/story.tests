@@ -1,11 +1,11 @@
-import ./body { Build }
+import ./body { Build, Climber }
 import ./fixtures { drawn_route, hold, route_of }
 import ./replay
 import ./route { Route }
 import ./search { attempt }
 
 fn told(build: Build, route: Route) -> Text {
-  tell(attempt(build, route)).map(line => line.trim_prefix("  ")).join("\n")
+  tell(attempt(Climber(build), route)).map(line => line.trim_prefix("  ")).join("\n")
 }
 
 test "a finished climb lists its moves and the stamina after each" {
@@ -88,6 +88,8 @@ test "every move and every reason that's told holds in the plain model" {
   build = each(Build.all)
   for seed in 0..100 {
     route = drawn_route(seed)
-    _ = replay.check_attempt(build, route, tell(attempt(build, route)))
+    for climber in [Climber(build), Climber { build, stamina: 1 + seed % 20 }] {
+      _ = replay.check_attempt(climber, route, tell(attempt(climber, route)))
+    }
   }
 }

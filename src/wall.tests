@@ -1,4 +1,4 @@
-import ./body { Build }
+import ./body { Build, Climber }
 import ./fixtures { route_of }
 import ./search { attempt }
 
@@ -29,7 +29,7 @@ test "every build gets to every easy opener in one move, with only the start's c
   if not is_easy_opener(spot) { return }
 
   route = route_of([Hold { spot, grip: each(Grip.all) }])
-  expect attempt(each(Build.all), route) is :finished(climb) and climb.steps.size == 1
+  expect attempt(Climber(each(Build.all)), route) is :finished(climb) and climb.steps.size == 1
 }
 
 test "no bolt hole is used twice" (seed: Int) {
