@@ -1,7 +1,7 @@
 # Notes
 
 ## Open questions
-- Is a jug the right way to open a wall for a very tired rival? With `--rival-stamina` at 1, 2 or 3, some walls have no first hold that both climbers can climb. By rule 7 none would count, so whoever opens would lose without a turn, which rule 8 forbids. On just those walls, one hold above the start becomes a jug, so the seed's wall differs by that hold. The other ways out are to deal another wall, or to refuse so low a stamina.
+- Is a jug the right way to open a wall for a very tired rival? With `--rival-stamina` below 4, a wall may have no first hold that both climbers can climb. That's about 2 walls in 100 for a tall or springy rival with 1, and very rare otherwise. By rule 7 none would count, so whoever opens would lose without a turn, which rule 8 forbids. On just those walls, one hold above the start becomes a jug, so the seed's wall differs by that hold. The other ways out are to deal another wall, or to refuse so low a stamina.
 
 ## Rules that must always hold
 1. A challenge counts only if its setter can climb it.

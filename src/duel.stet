@@ -5,7 +5,7 @@ import ./computer { Level }
 import ./history { History, UndoRefusal }
 import ./picture
 import ./prompt
-import ./round { Builds, Player, Refusal, Round, Turn, max_gap_cm, opener_has_a_hold }
+import ./round { Builds, Player, Refusal, Round, Turn, max_gap_cm }
 import ./rulebook { can_climb }
 import ./search { Attempt }
 import ./story
@@ -36,8 +36,7 @@ pub fn play(edit input: io.Reader, seed: Int, builds: Builds, level: Level, edit
     history.begin_wall()
     Console.print("\n======== Wall {history.wall_number} ========")
 
-    var round = Round(wall.generate(seed, history.wall_number), builds, first_setter)
-    proof opener_has_a_hold(round)
+    var round = Round.open(wall.generate(seed, history.wall_number), builds, first_setter)
     play_wall(edit input, edit round, level, edit rng, edit history)
     first_setter = round.setter
   }

@@ -1,9 +1,9 @@
 // One wall's worth of the duel: the climbers take turns to add a hold, until one of them can't go
 // on.
-import ./body { Build, Climber }
+import ./body { Build, Climber, Stamina }
 import ./climb { Climb }
 import ./route { Route }
-import ./rulebook { can_climb, may_follow, anyone_climbs_an_easy_opener }
+import ./rulebook { can_climb, may_follow }
 import ./search { Attempt, attempt }
 import ./wall { Hold, Spot, Wall, has_easy_opener, start_hold }
 
@@ -16,16 +16,19 @@ pub fn Player.other(self) -> Player {
   if self is :human { :computer } else { :human }
 }
 
-pub data Builds { human: Build, computer: Build }
+// The computer has its build's stamina, unless the player chose another for it.
+pub data Builds { human: Build, computer: Build, rival_stamina: Stamina? = none }
 
 pub fn Builds.of(self, player: Player) -> Climber {
   // The claims below use this function to say whose body a climb is in.
-  claim if player == :human { result == Climber { build: @human, stamina: @human.stamina } }
+  claim if player == :human { result.build == @human and result.stamina == @human.stamina }
   claim if player == :computer {
-    result == Climber { build: @computer, stamina: @computer.stamina }
+    result.build == @computer and result.stamina == (@rival_stamina else @computer.stamina)
   }
 
-  Climber(if player is :human { @human } else { @computer })
+  if player is :human { return Climber(@human) }
+  stamina = @rival_stamina else return Climber(@computer)
+  Climber { build: @computer, stamina }
 }
 
 // A hold that counts, with its setter's own way up to it.
@@ -76,19 +79,19 @@ pub fn Round.new(wall: Wall, builds: Builds, setter: Player) -> Round {
   Round { wall, builds, route: Route(wall), setter }
 }
 
-// Both climbers can climb an easy opener, whatever their builds, so either can set it.
-pub proof fn opener_has_a_hold(round: Round) {
-  require round.challenges.is_empty() and has_easy_opener(round.wall.holds)
-  claim not round.has_no_hold_to_set()
+// Begins a wall. A rival with very little stamina may have no first hold that they can climb, which
+// would leave either climber with nothing to set. Only then is the wall changed.
+pub fn Round.open(wall: Wall, builds: Builds, setter: Player) -> Round {
+  proved require has_easy_opener(wall.holds)
+  claim result.builds == builds and result.setter == setter and result.challenges.is_empty()
+  claim not result.has_no_hold_to_set()
 
-  if round.wall.holds.first_where(hold => hold.spot.row == 7 and 3 <= hold.spot.column <= 7)
-      is some(easy) {
-    if round.wall.holds.first_where(hold => hold.spot == easy.spot) is some(opener) {
-      route = Route { holds: round.route.holds + [opener], chips: round.wall.chips }
-      anyone_climbs_an_easy_opener(round.builds.of(:human), route)
-      anyone_climbs_an_easy_opener(round.builds.of(:computer), route)  // A first hold needs both.
-    }
-  }
+  claim if not Round(wall, builds, setter).has_no_hold_to_set() { result.wall == wall }
+  claim if builds.rival_stamina is none or builds.of(:computer).stamina >= 4 { result.wall == wall }
+
+  round = Round(wall, builds, setter)
+  if round.has_an_option() { return round }
+  Round(wall.with_jug_opener(), builds, setter)
 }
 
 fn Round.misplacement(self, spot: Spot) -> Refusal? {

@@ -80,8 +80,43 @@ test "a hold on the top row is an option, and leaves none after it" {
 }
 
 test "whoever sets first has a hold to set" (pair: Builds, setter: Player, seed: Int, number: Int) {
-  round = Round(generate(seed, number), pair, setter)
-  expect round.options().any(option => option.hold().spot.row == 7)
+  wall = generate(seed, number)
+  round = Round.open(wall, pair, setter)
+  expect not round.options().is_empty()
+  if pair.of(:computer).stamina >= 4 {
+    expect round.wall == wall and round.options().any(option => option.hold().spot.row == 7)
+  }
+}
+
+test "the rival's stamina is theirs alone" {
+  var round = Round(small_wall, Builds { ..builds, rival_stamina: 3 }, :human)
+  turn = round.set(at("c7"))
+  expect turn.challenge.climb.stamina() == 7
+  expect turn.answer is :finished(climb) and climb.stamina() == 0
+}
+
+test "a wall gets a jug only if the rival is too tired for every first hold" {
+  others = [hold("c7", :crimp), hold("g7", :sloper), hold("f12", :crimp)]
+  wall = wall_of([hold("e7", :crimp)] + others)
+  setter = each(Player.all)
+
+  left_alone = Round.open(wall, Builds { ..builds, rival_stamina: 2 }, setter)
+  expect left_alone.wall == wall and option_names(left_alone) == ["g7"]
+
+  eased = Round.open(wall, Builds { ..builds, rival_stamina: 1 }, setter)
+  expect eased.wall == wall_of([hold("e7", :jug)] + others) and option_names(eased) == ["e7"]
+}
+
+test "real walls can be opened against a rival with 1 stamina, and a few need the jug" {
+  var eased = 0
+  for seed in 0..200 {
+    wall = generate(seed, 1)
+    round = Round.open(wall, Builds { human: :bendy, computer: :tall, rival_stamina: 1 }, :human)
+    expect round.has_an_option()
+    if round.wall != wall { eased += 1 }
+  }
+
+  expect 0 < eased < 20
 }
 
 test "a round can be wound back to each of its turns" (pair: Builds, setter: Player, seed: Int) {

@@ -77,6 +77,16 @@ pub spec fn has_easy_opener(holds: [Hold]) -> Bool {
   any hold in holds { hold.spot.row == 7 and 3 <= hold.spot.column <= 7 }
 }
 
+// Makes the first of those holds a jug, which any build can climb with 1 stamina.
+pub fn Wall.with_jug_opener(take self) -> Wall {
+  proved require has_easy_opener(@holds)
+
+  index = @holds.find_where(hold => hold.spot.row == 7 and is_easy_opener(hold.spot))
+    else panic("every wall has an easy opener")
+  @holds[index].grip = :jug
+  self
+}
+
 // Returns one of a seed's walls. The holds are in order, from the bottom up and then left to right.
 pub fn generate(seed: Int, number: Int) -> Wall {
   claim has_easy_opener(result.holds)
