@@ -17,7 +17,7 @@ pub table Build | span: u8 | reach: u8 | stride: u8 | tuck: u8 | swing: u8 | sta
   bendy         | 160      | 180       | 175        | 50       | 100       | 9
 }
 
-pub type Stamina = Int where 1 <= it <= 20
+pub type Stamina = Int where 1 <= it <= 20, "has to be from 1 to 20"
 
 // A body, and the stamina that it starts every climb with.
 pub data Climber { build: Build, stamina: Stamina }

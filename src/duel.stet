@@ -81,7 +81,13 @@ fn play_wall(
     }
 
     loop {
-      match prompt.ask_after_wall(edit input, question, view, history.finished) {
+      match prompt.ask_after_wall(
+        edit input,
+        question,
+        view,
+        history.finished,
+        round.builds.rival_stamina,
+      ) {
         :go_on => return
         :undo => if undo(edit round, edit rng, edit history) { break }
       }
@@ -153,7 +159,13 @@ fn human_turn(
     Console.print(view)
 
     loop {
-      match prompt.ask(edit input, "Which hold do you set?", view, history.finished) {
+      match prompt.ask(
+        edit input,
+        "Which hold do you set?",
+        view,
+        history.finished,
+        round.builds.rival_stamina,
+      ) {
         :other(name) if parse_spot(name) is some(spot) => {
           turn = round.set(spot) catch Refusal(refusal) {
             show_refusal(round, spot, refusal)
@@ -221,21 +233,29 @@ fn show_turn(builds: Builds, turn: Turn) {
     :computer => ("{rival} sets {hold}, and climbs it:", "{you} try to match it:")
   }
 
-  show_attempt("\n{challenge}", :finished(turn.challenge.climb))
-  show_attempt(answer, turn.answer)
+  show_attempt("\n{challenge}", builds, turn.challenge.setter, :finished(turn.challenge.climb))
+  show_attempt(answer, builds, turn.challenge.setter.other(), turn.answer)
 }
 
-fn show_attempt(heading: Str, attempt: Attempt) {
+fn show_attempt(heading: Str, builds: Builds, player: Player, attempt: Attempt) {
+  // A stamina that was chosen for the rival can't be told of as their build's.
+  is_chosen = player == :computer and builds.rival_stamina is not none
+  name: Str? = if is_chosen { "your rival" } else { none }
   Console.print(heading)
-  for line in story.tell(attempt) { Console.print(line) }
+  for line in story.tell(attempt, name) { Console.print(line) }
 }
 
 fn show_your_try(round: Round, spot: Spot, attempt: Attempt) {
-  show_attempt("You ({round.builds.human.name}) try {spot.name()}:", attempt)
+  show_attempt("You ({round.builds.human.name}) try {spot.name()}:", round.builds, :human, attempt)
 }
 
 fn show_rivals_try(round: Round, spot: Spot, attempt: Attempt) {
-  show_attempt("Your rival ({round.builds.computer.name}) tries {spot.name()}:", attempt)
+  show_attempt(
+    "Your rival ({round.builds.computer.name}) tries {spot.name()}:",
+    round.builds,
+    :computer,
+    attempt,
+  )
 }
 
 fn show_refusal(round: Round, spot: Spot, refusal: Refusal) {

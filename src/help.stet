@@ -1,6 +1,6 @@
 // The game's own account of its builds and rules.
 import unicode
-import ./body { Build, grip_effort, one_foot_effort, swing_effort }
+import ./body { Build, Stamina, grip_effort, one_foot_effort, swing_effort }
 import ./history { tries_per_wall }
 import ./round { max_gap_cm }
 import ./wall { Grip, bolt_spacing_cm, start_hold }
@@ -12,7 +12,7 @@ table knack(build: Build) -> Str {
   :bendy   => "steps high and wide, and likes slopers"
 }
 
-pub fn builds() -> Text {
+pub fn builds(rival_stamina: Stamina?) -> Text {
   var rows: List<List<Text>> = [
     [
       "build", "span", "reach", "stride", "tuck", "swing", "stamina", "jug", "sloper", "crimp",
@@ -32,12 +32,15 @@ pub fn builds() -> Text {
   var alignments = List.filled(rows[0].size, unicode.Align.right)
   alignments[0] = :left
   knacks = Build.all.map(build => "{build.name.pad_end(8)} {knack(build)}")
-  """
+  usual = """
     {knacks.join("\n")}
 
     {unicode.format_table(rows, alignments).trim_end()}
     Lengths are in cm. The last four columns are what a move costs in stamina.
     """
+
+  stamina = rival_stamina else return usual
+  "{usual}\nIn this duel, your rival has {stamina} stamina."
 }
 
 pub fn rules() -> Text {

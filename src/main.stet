@@ -2,7 +2,7 @@
 import cli
 import io
 import random { Rng }
-import ./body { Build }
+import ./body { Build, Stamina }
 import ./computer { Level }
 import ./duel
 import ./help
@@ -11,8 +11,9 @@ import ./round { Builds }
 
 // A climbing duel. Add holds that you can reach, and hope that your rival can't.
 data Options {
-  seed: Int?,              // the same seed gives the same walls
-  level: Level = :normal,  // how hard the computer thinks
+  seed: Int?,               // the same seed gives the same walls
+  level: Level = :normal,   // how hard the computer thinks
+  rival_stamina: Stamina?,  // your rival's stamina in place of their build's, from 1 to 20
 }
 
 Options is cli.Cli { level as "--level" }
@@ -20,16 +21,19 @@ Options is cli.Cli { level as "--level" }
 // A fresh seed is kept short, so that it's easy to type again.
 const fresh_seed_limit = 1_000_000
 
-fn choose_builds(edit input: io.Reader, edit rng: Rng) -> Builds {
-  claim if succeeds { result.human != result.computer }
+fn choose_builds(edit input: io.Reader, rival_stamina: Stamina?, edit rng: Rng) -> Builds {
+  claim if succeeds {
+    result.human != result.computer and result.rival_stamina == rival_stamina
+  }
 
-  human = prompt.ask_build(edit input, "your", Build.all, none)
+  human = prompt.ask_build(edit input, "your", Build.all, none, rival_stamina)
   others = Build.all.filter(build => build != human)
   suggestion = others[rng.below(others.size)]
-  Builds { human, computer: prompt.ask_build(edit input, "your rival's", others, suggestion) }
+  computer = prompt.ask_build(edit input, "your rival's", others, suggestion, rival_stamina)
+  Builds { human, computer, rival_stamina }
 }
 
-fn play(seed: Int, level: Level) {
+fn play(seed: Int, level: Level, rival_stamina: Stamina?) {
   // Once the seed is chosen, nothing is left to chance or the time.
   claim never uses Random
   claim never uses Clock
@@ -38,11 +42,11 @@ fn play(seed: Int, level: Level) {
   Console.print(
     "Add holds that you can reach, and hope that your rival can't. Type help for the rules."
   )
-  Console.print("\n{help.builds()}\n")
+  Console.print("\n{help.builds(rival_stamina)}\n")
 
   // Walls are numbered from 1, so they don't share this stream.
   var input = io.stdin(), rng = random.stream(seed, 0)
-  builds = choose_builds(edit input, edit rng)
+  builds = choose_builds(edit input, rival_stamina, edit rng)
   Console.print(
     "You're {builds.human.name}, and your rival is {builds.computer.name}. The first to {duel.walls_to_win} walls wins."
   )
@@ -51,7 +55,8 @@ fn play(seed: Int, level: Level) {
 
 fn main() -> u8 {
   options = cli.read<Options>("match-my-reach") catch e { return cli.report(e) }
-  play(options.seed else Random.below(fresh_seed_limit), options.level) catch e {
+  seed = options.seed else Random.below(fresh_seed_limit)
+  play(seed, options.level, options.rival_stamina) catch e {
     match e {
       Quit(_) => {}
       io.Error(reason) => return io.report(1, "match-my-reach: {reason}")

@@ -150,7 +150,7 @@ test "after the duel's result, Enter does what quit does" with scenarios {
 fn reply_to(word: Str, so_far: Str) -> Text {
   match word {
     "help" => "\n{help.rules()}\n\n"
-    "builds" => "\n{help.builds()}\n\n"
+    "builds" => "\n{help.builds(rival_stamina: none)}\n\n"
     "wall" => so_far.split_text("\n\n")
         .filter(block => block.starts_with(" 20 |"))
         .last()
@@ -841,5 +841,120 @@ test "the referee agrees with each try and review of a duel" with scenarios {
       + refereed_with_looks(1, :hard, :tall, :strong)
     outcomes = [would_win, would_not_win, "no tries left", " (to "]
     expect outcomes.filter(outcome => not printed.contains(outcome)) == []
+  })
+}
+
+const lengths_note = "Lengths are in cm. The last four columns are what a move costs in stamina.\n"
+
+// The first line of each attempt whose heading begins this way.
+fn starts_of(heading: Str, output: Str) -> List<Text> {
+  lines = output.lines()
+  var starts = List<Text>()
+  for index, line in lines {
+    if line.starts_with(heading) { starts.push(lines[index + 1].trim()) }
+  }
+
+  starts
+}
+
+test "the rival starts each climb with the stamina that was chosen" with scenarios {
+  with_program(() => {
+    reply = replies("--seed 7 --level hard --rival-stamina 7", "tall\nspringy\n", ["j9"])[0]
+    expect starts_of("Your rival (", reply) == ["[ 7] start", "[ 7] start"]
+    expect starts_of("You (", reply) == ["[10] start", "[10] start"]
+    expect reply.contains("  Got it, with 3 stamina to spare.\n\nYour rival (springy) sets g13 ")
+    expect reply.contains("  Got it, with 0 stamina to spare.\nYou (tall) try to match it:\n")
+    expect reply.contains("\nYou can't climb to any new hold. Your rival takes the wall.\n")
+  })
+}
+
+test "the chosen stamina follows the usual table, wherever that's printed" with scenarios {
+  opening = each("", "tall\n", "tall\nspringy\n", "tall\nspringy\nj9\n")
+  with_program(() => {
+    output = transcript("--seed 7 --level hard --rival-stamina 7", "{opening}builds\n")
+    usual = help.builds(rival_stamina: none)
+    expect usual.contains("\nspringy   175    200     135    75    150       10 ")
+    expect output.count("\n{usual}\nIn this duel, your rival has 7 stamina.\n\n") == 2
+    expect output.count("In this duel") == 2
+  })
+}
+
+test "without the option, nothing follows the table" with scenarios {
+  with_program(() => {
+    output = transcript("--seed 7", "tall\nspringy\nbuilds\nzz\n")
+    expect output.count("{lengths_note}\n") == 2 and not output.contains("In this duel")
+  })
+}
+
+test "the rival's holds, try and review go by the chosen stamina" with scenarios {
+  with_program(() => {
+    answers = ["j9", "try g13", "try e12", "e14", "review"]
+    [set, too_tired, matched, won, review] = replies(
+      "--seed 7 --level hard --rival-stamina 6",
+      "tall\nspringy\n",
+      answers,
+    ) else panic("each has a reply")
+    expect set.contains("  Got it, with 2 stamina to spare.\n\nYour rival (springy) sets h10 ")
+    expect too_tired.contains(": too tired.\n")
+    expect too_tired.contains(
+      "  The easiest way takes 7 in all, and your rival has 6.\n{would_win}\n"
+    )
+    expect matched.contains("  Got it, with 1 stamina to spare.\n{would_not_win}\n")
+    expect won.contains("\nYour rival can't climb to any new hold. You take the wall!\n")
+    expect review == """
+      Wall 1, turn 1, from f6: you set j9.
+        Wins: none
+        Safe for now: e7, g7, i7, c8, g8, g9, i9, j9, e10, h10
+        Loses: none
+      Wall 1, turn 2, from h10: you set e14.
+        Wins: d11, g13, e14, f14
+        Safe for now: d12, e12
+        Loses: none
+      Press Enter for wall 2.
+
+      """
+  })
+}
+
+test "a rival can have more stamina than any build" with scenarios {
+  with_program(() => {
+    reply = replies("--seed 3 --level hard --rival-stamina 14", "strong\nbendy\n", ["d7"])[0]
+    (_, some(turn)) = reply.cut_text("Your rival (bendy) sets f10 ") else panic("it didn't set f10")
+    expect turn.lines()[1] == "  [14] start"
+    expect turn.contains("  Got it, with 2 stamina to spare.\nYou (strong) try to match it:\n")
+    expect turn.contains(": f10 is out of reach.\n")
+    expect turn.contains("\nYou can't match f10. Your rival takes the wall.\n")
+  })
+}
+
+test "the player's own fall reads as it does without the option" with scenarios {
+  with_program(() => {
+    played = replies("--seed 7 --rival-stamina 10", "tall\nspringy\n", ["g9", "e14"])
+    expect played == replies("--seed 7", "tall\nspringy\n", ["g9", "e14"])
+    expect played[0].contains("Your rival (springy) sets g13 ")
+    expect played[1].contains("Your rival (springy) sets e18 ")
+    expect played[1].contains("  The easiest way takes 11 in all, and a tall climber has 10.\n")
+  })
+}
+
+test "a stamina that isn't a whole number from 1 to 20 is a wrong option" with scenarios {
+  value = each("0", "21", "-3", "7.5", "lots", "", "--seed 7", "99999999999999999999")
+  with_program(() => {
+    result = run_command("--rival-stamina {value}".trim(), input: "tall\nspringy\n")
+    expect result.exit_code == 2 and result.stdout == ""
+    expect result.stderr.lines().size == 1 and result.stderr.contains("--rival-stamina")
+  })
+}
+
+test "every stamina from 1 to 20 is accepted, and --help says so" with scenarios {
+  with_program(() => {
+    for stamina in 1..=20 {
+      expect transcript("--rival-stamina {stamina}", "")
+        .contains("{lengths_note}In this duel, your rival has {stamina} stamina.\n")
+    }
+
+    expect transcript("--help", "")
+      .lines()
+      .any(line => line.contains("--rival-stamina N") and line.contains("from 1 to 20"))
   })
 }

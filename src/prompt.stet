@@ -1,7 +1,7 @@
 // Asks the player for a line at a time.
 import io
 import unicode
-import ./body { Build }
+import ./body { Build, Stamina }
 import ./help
 import ./history { UndoRefusal }
 import ./review
@@ -17,7 +17,13 @@ const not_your_turn = "You can only try a hold on your turn to set."
 
 // What means the same at every prompt is dealt with here. The view is what "wall" shows, and is
 // none before the first wall. "review" goes through the last of the finished walls.
-pub fn ask(edit input: io.Reader, question: Str, view: Str?, finished: [Round]) -> Answer {
+pub fn ask(
+  edit input: io.Reader,
+  question: Str,
+  view: Str?,
+  finished: [Round],
+  rival_stamina: Stamina?,
+) -> Answer {
   loop {
     Console.print(question)
     line = input.read_line() else fail Quit {}
@@ -25,7 +31,7 @@ pub fn ask(edit input: io.Reader, question: Str, view: Str?, finished: [Round]) 
     match answer {
       "quit" => fail Quit {}
       "help" | "?" => Console.print("\n{help.rules()}\n")
-      "builds" => Console.print("\n{help.builds()}\n")
+      "builds" => Console.print("\n{help.builds(rival_stamina)}\n")
       "wall" => Console.print(view else "There's no wall yet.")
       "review" => Console.print(review.tell(finished))
       "undo" => return :undo
@@ -54,9 +60,10 @@ pub fn ask_after_wall(
   question: Str,
   view: Str,
   finished: [Round],
+  rival_stamina: Stamina?,
 ) -> AfterWall {
   loop {
-    match ask(edit input, question, view, finished) {
+    match ask(edit input, question, view, finished, rival_stamina) {
       :enter => return :go_on
       :undo => return :undo
       :try_hold(_) => Console.print(not_your_turn)
@@ -66,13 +73,20 @@ pub fn ask_after_wall(
 }
 
 // An empty answer chooses the default, if there is one.
-pub fn ask_build(edit input: io.Reader, whose: Str, choices: [Build], default: Build?) -> Build {
+pub fn ask_build(
+  edit input: io.Reader,
+  whose: Str,
+  choices: [Build],
+  default: Build?,
+  rival_stamina: Stamina?,
+) -> Build {
   claim if succeeds { choices.has(result) or default == result }
 
   names = choices.map(build => build.name).join(", ")
   hint = default.map(build => " Or press Enter for {build.name}.") else ""
+  question = "Choose {whose} build: {names}.{hint}"
   loop {
-    match ask(edit input, "Choose {whose} build: {names}.{hint}", view: none, finished: []) {
+    match ask(edit input, question, view: none, finished: [], rival_stamina) {
       :enter if default is some(build) => return build
       :other(name) if choices.first_where(choice => choice.name == name) is some(build) =>
         return build
