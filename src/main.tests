@@ -427,14 +427,26 @@ fn blind_answers(seed: Int) -> List<Text> {
   answers
 }
 
+fn arguments_for(seed: Int, level: Level, rival_stamina: Stamina?) -> Text {
+  option = rival_stamina.map(stamina => " --rival-stamina {stamina}") else ""
+  "--seed {seed} --level {level.name}{option}"
+}
+
 // Plays a whole duel before the referee, and returns what was printed.
-fn refereed(seed: Int, level: Level, yours: Build, rivals: Build, opening: [Text] = []) -> Text {
+fn refereed(
+  seed: Int,
+  level: Level,
+  yours: Build,
+  rivals: Build,
+  opening: [Text] = [],
+  rival_stamina: Stamina? = none,
+) -> Text {
   answers = opening + blind_answers(seed)
   output = transcript(
-    "--seed {seed} --level {level.name}",
+    arguments_for(seed, level, rival_stamina),
     "{yours.name}\n{rivals.name}\n{answers.join("\n")}\n",
   )
-  referee.check_duel(Duel { seed, level, yours, rivals, answers }, output)
+  referee.check_duel(Duel { seed, level, yours, rivals, answers, rival_stamina }, output)
   output
 }
 
@@ -812,8 +824,14 @@ test "looking and taking back leave no trace, at any turn of a duel" with scenar
 }
 
 // Plays a duel with tries and reviews before the referee, and returns what was printed.
-fn refereed_with_looks(seed: Int, level: Level, yours: Build, rivals: Build) -> Text {
-  arguments = "--seed {seed} --level {level.name}"
+fn refereed_with_looks(
+  seed: Int,
+  level: Level,
+  yours: Build,
+  rivals: Build,
+  rival_stamina: Stamina? = none,
+) -> Text {
+  arguments = arguments_for(seed, level, rival_stamina)
   builds = "{yours.name}\n{rivals.name}\n"
   (_, plain) = played_duel(arguments, builds, seed)
   var answers = List<Text>()
@@ -830,7 +848,7 @@ fn refereed_with_looks(seed: Int, level: Level, yours: Build, rivals: Build) -> 
   }
 
   output = transcript(arguments, "{builds}{answers.join("\n")}\n")
-  referee.check_duel(Duel { seed, level, yours, rivals, answers }, output)
+  referee.check_duel(Duel { seed, level, yours, rivals, answers, rival_stamina }, output)
   output
 }
 
@@ -956,5 +974,61 @@ test "every stamina from 1 to 20 is accepted, and --help says so" with scenarios
     expect transcript("--help", "")
       .lines()
       .any(line => line.contains("--rival-stamina N") and line.contains("from 1 to 20"))
+  })
+}
+
+test "a wall with no first hold for a very tired rival gets a jug" with scenarios {
+  with_program(() => {
+    usual = transcript("--seed 34", "bendy\ntall\n")
+    tired = transcript("--seed 34 --rival-stamina 1", "bendy\ntall\n")
+    expect tired.contains(hold_question) and not tired.contains("Score: ")
+    expect usual.contains("\n  7 | O     .       (O)          .  = |")
+    expect tired.contains("\n  7 | O     .       (U)          .  = |")
+    expect marked_holds(tired) == ["f7"]
+  })
+}
+
+test "the referee agrees with duels against tired and tireless rivals" with scenarios {
+  set_time_limit(120s)
+  (seed, level, yours, rivals, stamina) = each(
+    (34, Level.normal, Build.bendy, Build.tall, 1),
+    (2, Level.hard, Build.tall, Build.bendy, 3),
+    (5, Level.easy, Build.springy, Build.strong, 6),
+    (3, Level.hard, Build.strong, Build.springy, 20),
+  )
+  with_program(() => {
+    printed = refereed(seed, level, yours, rivals, rival_stamina: stamina)
+    if stamina < 10 {
+      expect printed.contains(" in all, and your rival has {stamina}.\n")
+    }
+  })
+}
+
+test "the referee agrees with each try and review against a tired rival" with scenarios {
+  set_time_limit(120s)
+  with_program(() => {
+    printed = refereed_with_looks(7, :hard, :tall, :springy, rival_stamina: 6)
+    outcomes = [would_win, would_not_win, "your rival has 6.\n{would_win}"]
+    expect outcomes.filter(outcome => not printed.contains(outcome)) == []
+  })
+}
+
+test "giving the rival their build's own stamina changes only two lines" with scenarios {
+  set_time_limit(120s)
+  (seed, level, yours, rivals) = each(
+    (0, Level.easy, Build.strong, Build.tall),
+    (1, Level.hard, Build.bendy, Build.springy),
+    (2, Level.normal, Build.tall, Build.strong),
+    (3, Level.hard, Build.springy, Build.bendy),
+  )
+  stamina = rivals.stamina
+  answers = "{yours.name}\n{rivals.name}\n{blind_answers(seed).join("\n")}\n"
+  with_program(() => {
+    usual = transcript(arguments_for(seed, level, none), answers)
+    expect usual.contains("Press Enter to leave.")
+    expect transcript(arguments_for(seed, level, stamina), answers)
+      == usual
+        .replace(lengths_note, "{lengths_note}In this duel, your rival has {stamina} stamina.\n")
+        .replace("and a {rivals.name} climber has", "and your rival has")
   })
 }

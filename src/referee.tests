@@ -1,6 +1,6 @@
 // Follows a duel from its answers and its printed text, and accounts for each line. It keeps its
 // own turns, route and score, and uses none of the game's code for them.
-import ./body { Build, Climber }
+import ./body { Build, Climber, Stamina }
 import ./computer { Level }
 import ./fixtures { at }
 import ./model { whole_cm }
@@ -10,7 +10,14 @@ import ./search { attempt }
 import ./wall { Hold, Spot, Wall, generate }
 
 // What the player chose, and what they typed from the first wall on.
-pub data Duel { seed: Int, level: Level, yours: Build, rivals: Build, answers: List<Text> }
+pub data Duel {
+  seed: Int,
+  level: Level,
+  yours: Build,
+  rivals: Build,
+  answers: List<Text>,
+  rival_stamina: Stamina? = none,
+}
 
 type Referee {
   duel: Duel,
@@ -36,7 +43,7 @@ pub fn check_duel(duel: Duel, transcript: Str) {
 
     referee.check_lines(["", "======== Wall {number} ========"])
 
-    have_you_won = referee.check_wall(generate(duel.seed, number), do_you_start)
+    have_you_won = referee.check_wall(referee.wall(number), do_you_start)
     if have_you_won { won += 1 } else { lost += 1 }
     do_you_start = not have_you_won
     referee.check_lines(["Score: you {won}, rival {lost}."])
@@ -49,6 +56,20 @@ pub fn check_duel(duel: Duel, transcript: Str) {
   referee.wait_for_enter("Press Enter to leave.", won + lost)
   referee.check_lines(["You untie and go home."])
   expect referee.next_line == referee.lines.size
+}
+
+// If there's no first hold for both climbers, the leftmost from d7 to h7 becomes a jug.
+fn Referee.wall(self, number: Int) -> Wall {
+  var wall = generate(@duel.seed, number)
+  if not @options(is_you: true, wall, Route(wall)).is_empty() { return wall }
+
+  openers = ["d7", "e7", "f7", "g7", "h7"].map(name => at(name))
+  spot = openers.first_where(opener => wall.hold_at(opener) is not none) else panic("it has one")
+  for edit hold in wall.holds {
+    if hold.spot == spot { hold.grip = :jug }
+  }
+
+  wall
 }
 
 // Returns whether the player won the wall.
@@ -171,7 +192,7 @@ fn Referee.check_try(edit self, wall: Wall, route: Route, choices: [Hold], spot:
 fn Referee.check_review(edit self, number: Int) {
   if @your_turns.is_empty() { @check_lines(["You had no turn on wall {number}."]) }
 
-  wall = generate(@duel.seed, number)
+  wall = @wall(number)
   for index, turn in copy @your_turns {
     var wins = List<Text>(), safe = List<Text>(), loses = List<Text>()
     for hold in lowest_first(@options(is_you: true, wall, turn.route)) {
@@ -285,12 +306,22 @@ fn Referee.label(self, route: Route, hold: Hold) -> Text {
 fn Referee.check_attempt(edit self, is_you: Bool, route: Route) -> Bool {
   count = @lines[@next_line..].find_where(line => not line.starts_with("  "))
     else panic("the duel ends in an attempt")
-  replay.check_attempt(@climber(is_you), route, @take_lines(count))
+  climber = @climber(is_you)
+  who: Text = if is_you or @duel.rival_stamina is none {
+    "a {climber.build.name} climber"
+  } else {
+    "your rival"
+  }
+
+  replay.check_attempt(climber, who, route, @take_lines(count))
 }
 
 fn Referee.climber(self, is_you: Bool) -> Climber {
-  build = if is_you { @duel.yours } else { @duel.rivals }
-  Climber { build, stamina: build.stamina }
+  if is_you {
+    return Climber { build: @duel.yours, stamina: @duel.yours.stamina }
+  }
+
+  Climber { build: @duel.rivals, stamina: @duel.rival_stamina else @duel.rivals.stamina }
 }
 
 fn Referee.name_of(self, is_you: Bool) -> Text {

@@ -5,8 +5,8 @@ import ./model { Limbs, whole_cm }
 import ./route { Route }
 import ./wall { Hold, Spot }
 
-// Checks every line, and returns whether the climber finished.
-pub fn check_attempt(climber: Climber, route: Route, lines: [Text]) -> Bool {
+// Checks every line, and returns whether the climber finished. `who` is what a fall calls them.
+pub fn check_attempt(climber: Climber, who: Str, route: Route, lines: [Text]) -> Bool {
   build = climber.build
   expect stamina_on(lines[0]) == climber.stamina and lines[0].ends_with("] start")
   var limbs = model.start, stamina = Int(climber.stamina), next_line = 1
@@ -29,7 +29,7 @@ pub fn check_attempt(climber: Climber, route: Route, lines: [Text]) -> Bool {
 
   ways = model.easiest_ways(build, route)
   if model.easiest_finish(route, ways) is some((needed, _)) {
-    check_too_tired(climber, route, limbs, stamina, needed, ending)
+    check_too_tired(climber, who, route, limbs, stamina, needed, ending)
   } else {
     affordable = ways.filter((_, way) => way.0 <= climber.stamina).keys()
     check_closest(build, route.target(), limbs, affordable)
@@ -41,6 +41,7 @@ pub fn check_attempt(climber: Climber, route: Route, lines: [Text]) -> Bool {
 
 fn check_too_tired(
   climber: Climber,
+  who: Str,
   route: Route,
   limbs: Limbs,
   stamina: Int,
@@ -53,7 +54,7 @@ fn check_too_tired(
   expect ending == [
     "{stuck_at(limbs)}: too tired.",
     "  Next is {next}, which takes {effort} stamina, with {stamina} left.",
-    "  The easiest way takes {needed} in all, and a {climber.build.name} climber has {climber.stamina}.",
+    "  The easiest way takes {needed} in all, and {who} has {climber.stamina}.",
   ]
 }
 

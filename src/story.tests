@@ -89,7 +89,12 @@ test "every move and every reason that's told holds in the plain model" {
   for seed in 0..100 {
     route = drawn_route(seed)
     for climber in [Climber(build), Climber { build, stamina: 1 + seed % 20 }] {
-      _ = replay.check_attempt(climber, route, tell(attempt(climber, route)))
+      _ = replay.check_attempt(
+        climber,
+        "a {build.name} climber",
+        route,
+        tell(attempt(climber, route)),
+      )
     }
   }
 }

@@ -20,6 +20,12 @@ for level in easy normal hard; do
   grep -vx "Press Enter to leave." first | tail -n 2 | head -n 1 | grep -q 'wins\{0,1\} the duel'
 done
 
+# A tireless rival can follow the longest routes, and the most tired one has to get through a duel.
+for stamina in 1 20; do
+  timeout 30 "$PROGRAM" --seed 7 --level hard --rival-stamina "$stamina" < answers > out
+  grep -q 'wins\{0,1\} the duel' out
+done
+
 # This was the slowest review of 3,000 walls that were played for long routes.
 printf '%s\n' strong springy d7 f9 d11 c13 e15 f17 review > answers
 timeout 30 "$PROGRAM" --seed 1651 --level easy < answers > out
