@@ -38,6 +38,9 @@ fn play(seed: Int, level: Level, rival_stamina: Stamina?) {
   claim never uses Random
   claim never uses Clock
 
+  // The duel is played with the stamina that was asked for.
+  claim before duel.play(_, _, builds, _, _) { builds.rival_stamina == rival_stamina }
+
   Console.print("MATCH MY REACH (seed {seed})")
   Console.print(
     "Add holds that you can reach, and hope that your rival can't. Type help for the rules."

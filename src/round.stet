@@ -1,11 +1,11 @@
 // One wall's worth of the duel: the climbers take turns to add a hold, until one of them can't go
 // on.
-import ./body { Build, Climber, Stamina }
+import ./body { Build, Climber, Stamina, grip_effort }
 import ./climb { Climb }
 import ./route { Route }
-import ./rulebook { can_climb, may_follow }
+import ./rulebook { can_climb, may_follow, anyone_climbs_an_easy_opener }
 import ./search { Attempt, attempt }
-import ./wall { Hold, Spot, Wall, has_easy_opener, start_hold }
+import ./wall { Hold, Spot, Wall, first_easy_opener, has_easy_opener, start_hold }
 
 // A new hold is at most this far from the one before.
 pub const max_gap_cm: u8 = 125
@@ -90,8 +90,34 @@ pub fn Round.open(wall: Wall, builds: Builds, setter: Player) -> Round {
   claim if builds.rival_stamina is none or builds.of(:computer).stamina >= 4 { result.wall == wall }
 
   round = Round(wall, builds, setter)
+  proof opener_has_a_hold(round)
   if round.has_an_option() { return round }
-  Round(wall.with_jug_opener(), builds, setter)
+
+  eased = Round(wall.with_jug_opener(), builds, setter)
+  proof opener_has_a_hold(eased)
+  eased
+}
+
+// Whatever their builds, both climbers can climb an easy opener if the computer has the stamina for
+// its grip, so either can set it.
+proof fn opener_has_a_hold(round: Round) {
+  spec rival = round.builds.of(:computer)
+
+  require round.challenges.is_empty()
+
+  claim if first_easy_opener(round.wall.holds) is some(easy)
+      and grip_effort(rival.build, easy.grip) <= rival.stamina {
+    not round.has_no_hold_to_set()
+  }
+
+  if first_easy_opener(round.wall.holds) is some(opener)
+      and grip_effort(rival.build, opener.grip) <= rival.stamina {
+    prove round.wall.holds.first_where(hold => hold.spot == opener.spot) == opener
+    route = Route { holds: round.route.holds + [opener], chips: round.wall.chips }
+    anyone_climbs_an_easy_opener(round.builds.of(:human), route)
+    anyone_climbs_an_easy_opener(rival, route)  // A first hold needs both.
+    prove round.can_set(opener.spot)
+  }
 }
 
 fn Round.misplacement(self, spot: Spot) -> Refusal? {

@@ -77,9 +77,14 @@ pub spec fn has_easy_opener(holds: [Hold]) -> Bool {
   any hold in holds { hold.spot.row == 7 and 3 <= hold.spot.column <= 7 }
 }
 
-// Makes the first of those holds a jug, which any build can climb with 1 stamina.
+pub spec fn first_easy_opener(holds: [Hold]) -> Hold? {
+  holds.first_where(hold => hold.spot.row == 7 and 3 <= hold.spot.column <= 7)
+}
+
+// Makes the first easy opener a jug, which any build can climb with 1 stamina.
 pub fn Wall.with_jug_opener(take self) -> Wall {
   proved require has_easy_opener(@holds)
+  claim first_easy_opener(result.holds) is some(opener) and opener.grip == :jug
 
   index = @holds.find_where(hold => hold.spot.row == 7 and is_easy_opener(hold.spot))
     else panic("every wall has an easy opener")
