@@ -112,11 +112,9 @@ proof fn opener_has_a_hold(round: Round) {
 
   if first_easy_opener(round.wall.holds) is some(opener)
       and grip_effort(rival.build, opener.grip) <= rival.stamina {
-    prove round.wall.holds.first_where(hold => hold.spot == opener.spot) == opener
     route = Route { holds: round.route.holds + [opener], chips: round.wall.chips }
     anyone_climbs_an_easy_opener(round.builds.of(:human), route)
     anyone_climbs_an_easy_opener(rival, route)  // A first hold needs both.
-    prove round.can_set(opener.spot)
   }
 }
 

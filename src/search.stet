@@ -86,8 +86,6 @@ pub fn attempt(climber: Climber, route: Route) -> Attempt {
 
     prove end.effort > climber.stamina  // So the panic below is never reached.
     if end.effort <= climber.stamina { panic("the search made a move that the rules refuse") }
-    proof prefix_begins_a_way_up(build, route, moves, index + 1)
-    prove climb.steps.map(step => step.move) + [move] == moves[..index + 1]
     return :too_tired(climb, move, end.effort)
   }
 

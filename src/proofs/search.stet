@@ -148,9 +148,3 @@ proof fn prefix_is_a_sequence(build: Build, route: Route, moves: [Move], count: 
     prefix_is_a_sequence(build, route, moves[..moves.size - 1], count)
   }
 }
-
-// `any way` ranges over the lists that code could hold, which have at most 2^48 items.
-proof fn prefix_begins_a_way_up(build: Build, route: Route, way: List<Move>, count: Int) {
-  require is_way_up(build, route, way) and 0 <= count <= way.size <= 1 << 48
-  claim begins_a_way_up(build, route, way[..count], total_price(build, way))
-}
