@@ -7,6 +7,7 @@ your rival can't find another way. The first to three walls wins.
     stet build
     tmp/main                          # a fresh seed, which it prints
     tmp/main --seed 7 --level hard    # the levels are easy, normal and hard
+    tmp/main --rival-stamina 7        # any whole number from 1 to 20
 
 Choose your build and your rival's, and then name a hold on each turn. The wall marks the ones that
 you can set, with the stamina that each would leave you. At any prompt, you can also type `wall`,
@@ -53,6 +54,16 @@ above ends with the hold that you missed, and the first reply that would have be
       Safe for now: none
       Loses: e14 (to i15), g15 (to e17), g16 (to g18), i16 (to g18), h17 (to g18)
 
+## Your rival's stamina
+The level only changes how well your rival thinks. With `--rival-stamina N`, where N is from 1 to
+20, they start every climb with N stamina in place of their build's. Their reach, what each move
+costs them and your own body stay the same. The holds that they set, the holds that are marked for
+you, `try` and `review` all go by N. The table of builds keeps its usual numbers, and a line below it
+gives N.
+
+A rival with less than 4 may be too tired for every first hold on a wall. Then one hold just above
+the start becomes a jug, so that whoever opens the wall has a hold to set.
+
 ## The rules
 - You and your rival take turns to add a hold to the route. It has to be higher than the last, and
   within 125 cm of it. Bolt holes are 25 cm apart.
@@ -85,6 +96,8 @@ each hand, and at least the *tuck* below it. In a swing, neither hand travels mo
 - The builds have the numbers in the table above, and every climb starts where the rules say.
 - Every sequence, finished or not, keeps within its climber's reach and stamina, uses only what's on
   its route, and moves one limb at a time except in a swing.
+- Your rival's stamina is the one that you chose, or else their build's, and yours is your build's.
+  Everything in this list holds for each stamina from 1 to 20.
 - The search finishes a climb whenever there's a way up that the climber has the stamina for. Its
   way is the least tiring, and of those the shortest.
 - It finds a hold out of reach only if there's no way at any cost. A climber who's too tired stops
@@ -96,7 +109,8 @@ each hand, and at least the *tuck* below it. In a swing, neither hand travels mo
 - On hard, it chooses a hold that's on the top row or that you can't match, whenever it has one.
   Failing that, it chooses one that you can't add to, whenever it has one.
 - Whoever opens a wall has a hold to set, on every wall of every seed. Nobody loses a wall by failing
-  to match its first hold.
+  to match its first hold. A wall is changed only if it has no first hold to set, which takes a
+  rival with less than 4 stamina.
 - A wall ends only when a climber has no way up to the other's hold, or has no hold to set. That
   climber sets first on the next wall, and the player does on the first.
 - `try` and `review` find that a hold wins just when it tops out, stumps the other climber or leaves
@@ -118,20 +132,22 @@ sequence. It's proved that this check only ever refuses a move for lack of stami
 
 **Only tested:**
 - The printed text, who's given each wall, the reason that's given, and the score. A referee follows
-  thirteen whole duels line by line, which cover each pair of builds, and between them end in every
-  way. It keeps its own turns and score, and replays each sequence and fall in a plain model. For
-  the options it asks the proved search.
+  seventeen whole duels line by line, which cover each pair of builds, and between them end in every
+  way. Four are against a rival with a chosen stamina. It keeps its own turns and score, and replays
+  each sequence and fall in a plain model. For the options it asks the proved search.
+- That giving your rival their build's own stamina changes no wall, hold or score, in a duel against
+  each build.
 - That the duel follows those decisions: it plays the hold that was chosen, at the level that was
   asked for, and a wall does end at the first hold that isn't matched.
 - That looking and taking back leave no trace on the walls, your rival's holds or the score. At each
   of your turns in a duel on each level, a detour has to leave the rest of the duel the same.
 - What `try` and `review` print, which wall and turns are reviewed, the order of the holds, and that
-  the reply that's named is the first. The referee checks these in two more duels, and counts the
+  the reply that's named is the first. The referee checks these in three more duels, and counts the
   tries on each wall.
 - That a climber who can't reach is shown as close as their stamina gets them, and the distances
   that explain it. These are compared with the model.
 - How many options easy and normal weigh, and the rest of what the computer prefers.
-- The rest of what's on a wall, and that a seed repeats.
+- The rest of what's on a wall, which hold becomes a jug, and that a seed repeats.
 - The prompts, the command line and the exit codes. Each word that `help` offers is tried at each
   kind of prompt.
 - That the program prints this page's rules, table and samples. The tests read them from here.
