@@ -98,16 +98,17 @@ each hand, and at least the *tuck* below it. In a swing, neither hand travels mo
   its route, and moves one limb at a time except in a swing.
 - Your rival's stamina is the one that you chose, or else their build's, and yours is your build's.
   Everything in this list holds for each stamina from 1 to 20.
-- The search finishes a climb whenever there's a way up that the climber has the stamina for. Its
-  way is the least tiring, and of those the shortest.
-- It finds a hold out of reach only if there's no way at any cost. A climber who's too tired stops
-  on a least tiring way, at the first move that they can't pay for, and that way's total is right.
+- A climber finishes whenever there's a way up that they have the stamina for. The way that's found
+  is the least tiring, and of those the shortest.
+- A hold is called out of reach only if no amount of stamina would get there. A climber who's too
+  tired stops on a least tiring way, at the first move that they can't pay for, and that way's total
+  is right.
 - A hold is accepted just when it's on the wall, higher than the last, within 125 cm of it, and its
   setter can climb to it with the holds that are on by then. For a wall's first hold, the other
   climber has to be able to as well. A hold that's refused changes nothing.
-- A setter's options are exactly those holds. The computer chooses one of them whenever there is one.
-- On hard, it chooses a hold that's on the top row or that you can't match, whenever it has one.
-  Failing that, it chooses one that you can't add to, whenever it has one.
+- A setter's options are exactly those holds. Your rival chooses one of them whenever there is one.
+- On hard, they choose a hold that's on the top row or that you can't match, whenever they have one.
+  Failing that, they choose one that you can't add to, whenever they have one.
 - Whoever opens a wall has a hold to set, on every wall of every seed. Nobody loses a wall by failing
   to match its first hold. A wall is changed only if it has no first hold to set, which takes a
   rival with less than 4 stamina.
@@ -117,28 +118,29 @@ each hand, and at least the *tuck* below it. In a swing, neither hand travels mo
   them no hold to set. Setting such a hold leaves them stuck or with no hold, and no other does.
 - For a turn, `review` rates every hold that could have been set, and no other. After a safe hold
   your rival has none that wins, and the reply that's named for a losing hold does win.
-- A try is refused for want of tries just when two others have been made, and it isn't a repeat.
-- An undo is allowed just when it's unspent and you have a hold on this wall. It leaves the same wall
-  and builds, the holds from before your last, and your turn to set. It gives back no try. One that's
-  refused changes nothing.
+- A new try uses up one of your tries, and is refused if you have none left. A repeat is always free.
+- An undo is allowed just when you still have it, and have set a hold on this wall. It leaves the
+  same wall and builds, the holds from before your last, and your turn to set. It gives back no try.
+  One that's refused changes nothing.
 
-The proofs stop at those decisions, and say nothing of the text that's read or printed. They cover
-calls that return, so they don't rule out a crash or a search that never ends.
+The proofs cover how each of those things is decided. Reading your options and answers, and printing
+the results, are only tested. So is handing out two tries for each wall and one undo for each duel.
+The proofs also don't rule out a crash, or a search for a way up that never ends.
 
 **Checked by the compiler:** once the seed is chosen, a duel uses no clock and no unseeded chance.
 
-**Checked on every call:** each of the search's moves is checked against the rules as it's added to a
+**Checked on every call:** each move that's found is checked against the rules as it's added to a
 sequence. It's proved that this check only ever refuses a move for lack of stamina.
 
 **Only tested:**
-- The printed text, who's given each wall, the reason that's given, and the score. A referee follows
-  seventeen whole duels line by line, which cover each pair of builds, and between them end in every
-  way. Four are against a rival with a chosen stamina. It keeps its own turns and score, and replays
-  each sequence and fall in a plain model. For the options it asks the proved search.
+- The printed text, who's given each wall, the reason that's given, and the score. A test referee
+  follows seventeen whole duels line by line. They cover each pair of builds and every way to end a
+  wall, and four have a chosen stamina. The referee keeps its own turns and score, and replays each
+  sequence and fall in a simple model of the rules. It asks the proved code which holds can be set.
 - That giving your rival their build's own stamina changes no wall, hold or score, in a duel against
   each build.
-- That the duel follows those decisions: it plays the hold that was chosen, at the level that was
-  asked for, and a wall does end at the first hold that isn't matched.
+- That the duel plays the hold that was chosen, at the level that you asked for, and that a wall
+  does end at the first hold that isn't matched.
 - That looking and taking back leave no trace on the walls, your rival's holds or the score. At each
   of your turns in a duel on each level, a detour has to leave the rest of the duel the same.
 - What `try` and `review` print, which wall and turns are reviewed, the order of the holds, and that
