@@ -29,3 +29,32 @@
 3. **Should the player be told when a hold becomes a jug?** This goes with NOTES.md's open question.
    With `--seed 34`, `bendy` and `tall`, f7 is a sloper, but with `--rival-stamina 1` it's a jug, and
    nothing is said. It happened on 18 of the 1,500 walls with 1 stamina, and on none with 2 to 4.
+
+## 2027-01-07, at 098560a
+**No bug found.** This review looked where the one above didn't.
+
+### What I tried
+- The rival's choice of hold, in 900 whole duels against a new model. Hard's 2,120 choices were all
+  among the best by NOTES.md's order. Normal never chose the one worst option. Easy and normal found
+  the best as often as weighing one and two at random would.
+- The explanations of 2,020 falls that were out of reach. Each showed the climber as close as their
+  stamina got them, and each distance was right and over its limit.
+- Long routes, on 6,600 first walls against a rival with 20 stamina, up to the longest possible, of
+  15 holds. The slowest turn took 0.4 s, the slowest of 3,056 reviews 1.5 s, and memory 15 MB.
+- Seeds -250 to 249, on each level. No two of their 2,244 walls were alike, and no level changed
+  one. Twenty duels with a fresh seed repeated from the seed that they printed, whether the
+  suggested rival was typed or accepted.
+- A terminal: Ctrl-D on an empty and a half-typed line, Ctrl-C, backspace, an arrow key, pasted
+  answers, a resize signal, and being stopped and resumed.
+- Input from a file, with CR LF or a byte-order mark, on a non-blocking pipe, and after seven idle
+  minutes. A full disk for the output, one core, and 46 more odd command lines.
+
+### For the owner to decide
+1. **Should a turn fit in a 24-line terminal?** The wall, its key and the question take 24 lines,
+   and the answer one more. So at that common size, the top row, which wins the wall, has scrolled
+   off when the player chooses. So has everything about the hold that the rival has just set. Even
+   with 40 lines, the line that names that hold was off the screen on 12% of 8,485 turns.
+2. **Should bendy be weaker than the rest?** In 1,500 duels over all levels and pairs of builds, the
+   player took a win when there was one, and otherwise chose at random. Bendy won 39% of its walls,
+   tall 51%, strong 55% and springy 56%. Nothing that a player reads promises even builds, but a
+   comment in src/body.stet says that they were tuned to be.
