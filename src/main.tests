@@ -487,6 +487,8 @@ test "the referee agrees with a duel whose first hold is refused" with scenarios
 
 const hold_question = "Which hold do you set?\n"
 
+fn question_after(rivals_hold: Str) -> Text { "Your rival set {rivals_hold}. {hold_question}" }
+
 // Gives the opening's answers and then these, and returns what each of these prints, up to and
 // including the next question.
 fn replies(arguments: Str, opening: Str, answers: [Str]) -> List<Text> {
@@ -494,7 +496,7 @@ fn replies(arguments: Str, opening: Str, answers: [Str]) -> List<Text> {
   var found = List<Text>(), reply = ""
   for line in output.lines() {
     reply.add("{line}\n")
-    if ["Choose ", "Which hold ", "Press Enter "].any(start => line.starts_with(start)) {
+    if line.starts_with("Choose ") or line.starts_with("Press Enter ") or line.ends_with(" set?") {
       found.push(replace(edit reply, ""))
     }
   }
@@ -1030,5 +1032,35 @@ test "giving the rival their build's own stamina changes only two lines" with sc
       == usual
         .replace(lengths_note, "{lengths_note}In this duel, your rival has {stamina} stamina.\n")
         .replace("and a {rivals.name} climber has", "and your rival has")
+  })
+}
+
+const key = "  U jug   O sloper   = crimp   . foot chip   [ ] on the route"
+const turn_key = "{key}   ( ) you can set"
+
+test "the question for a hold follows the key, and names the rival's hold" with scenarios {
+  with_program(() => {
+    answers = ["springy", "g9", "wall", "zz", "help", "try g18"]
+    [first, second, wall, mistyped, helped, tried] =
+      replies("--seed 7", "tall\n", answers) else panic("each has a reply")
+    for (reply, question) in [(first, "{hold_question}"), (second, question_after("g13"))] {
+      expect reply.ends_with("\n{turn_key}\n{question}")
+      expect reply.lines().last_items(23)[0].starts_with(" 20 |")
+    }
+
+    expect wall == "\n{second.lines().last_items(23).join("\n")}\n"
+    expect [mistyped, helped, tried].all(reply => reply.ends_with("\n{question_after("g13")}"))
+  })
+}
+
+test "a blank line follows the key when a wall ends, but not after an undo" with scenarios {
+  with_program(() => {
+    [wall, lost, finished_wall, taken_back] = replies("--seed 7", "tall\nspringy\ng9\n", [
+      "wall", "e14", "wall", "undo",
+    ]) else panic("each has a reply")
+    expect lost.contains("\n{key}\n\nYou can't match e18. Your rival takes the wall.\n")
+    expect finished_wall.ends_with("\n{key}\n\nPress Enter for wall 2.\n")
+    expect taken_back == "You take back e14.\n{wall}"
+    expect taken_back.ends_with("\n{turn_key}\n{question_after("g13")}")
   })
 }
