@@ -489,6 +489,10 @@ const hold_question = "Which hold do you set?\n"
 
 fn question_after(rivals_hold: Str) -> Text { "Your rival set {rivals_hold}. {hold_question}" }
 
+fn is_question(line: Str) -> Bool {
+  line.starts_with("Choose ") or line.starts_with("Press Enter ") or line.ends_with(" set?")
+}
+
 // Gives the opening's answers and then these, and returns what each of these prints, up to and
 // including the next question.
 fn replies(arguments: Str, opening: Str, answers: [Str]) -> List<Text> {
@@ -496,9 +500,7 @@ fn replies(arguments: Str, opening: Str, answers: [Str]) -> List<Text> {
   var found = List<Text>(), reply = ""
   for line in output.lines() {
     reply.add("{line}\n")
-    if line.starts_with("Choose ") or line.starts_with("Press Enter ") or line.ends_with(" set?") {
-      found.push(replace(edit reply, ""))
-    }
+    if is_question(line) { found.push(replace(edit reply, "")) }
   }
 
   expect found.size == 1 + opening.lines().size + answers.size
@@ -1062,5 +1064,51 @@ test "a blank line follows the key when a wall ends, but not after an undo" with
     expect finished_wall.ends_with("\n{key}\n\nPress Enter for wall 2.\n")
     expect taken_back == "You take back e14.\n{wall}"
     expect taken_back.ends_with("\n{turn_key}\n{question_after("g13")}")
+  })
+}
+
+// For each time that the wall is drawn for the player's turn, its lines and those up to the
+// question.
+fn turn_screens(output: Str) -> List<List<Text>> {
+  lines = output.lines().map(line => "{line}")
+  var screens = List<List<Text>>()
+  for top, line in lines {
+    if not line.starts_with(" 20 |") { continue }
+    count = lines[top..].find_where(later => is_question(later)) else panic("it asked nothing")
+    if not lines[top + count].starts_with("Press Enter ") {
+      screens.push(copy lines[top..top + count + 1])
+    }
+  }
+
+  screens
+}
+
+test "every turn fits in 80 by 24, and names the rival's last hold" with scenarios {
+  set_time_limit(120s)
+  seed = each(0..12)
+  yours = Build.all[seed % 4]
+  rivals = Build.all.filter(build => build != yours)[seed / 4]
+  arguments = arguments_for(seed, Level.all[seed % 3], if seed % 2 == 0 { none } else { seed })
+
+  // The player keeps asking for the wall, and after a while takes a hold back.
+  var answers = "{yours.name}\n{rivals.name}\n"
+  for index, name in blind_answers(seed).first_items(1500) {
+    answers.add("{name}\n")
+    if index % 20 == 0 {
+      answers.add(if index > 40 * seed { "wall\nundo\n" } else { "wall\n" })
+    }
+  }
+
+  with_program(() => {
+    output = transcript(arguments, answers)
+    screens = turn_screens(output)
+    expect output.contains("\nYou take back ") and screens.size > 3
+    for screen in screens {
+      expect screen.size + 1 <= 24  // The answer takes a line too.
+      expect screen.all(line => line.char_count() <= 80)
+      if route_holds(screen.join("\n"))[1..].last() is some(rivals_hold) {
+        expect screen.any(line => line.contains("Your rival set {rivals_hold}."))
+      }
+    }
   })
 }
