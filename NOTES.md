@@ -18,6 +18,7 @@
 12. Looking and taking back leave no trace. At every level, the walls, the rival's holds and the score are just what they'd be if the player had set only the holds that still stand.
 13. With `--rival-stamina N`, the rival never spends more than N stamina on a climb, and is never called too tired when N is enough.
 14. Giving the rival just the stamina that their build already has changes no wall, hold or score.
+15. When the wall is drawn for the player's turn, all of it, its key, the question and their answer fit in 80 columns by 24 lines.
 
 ## Other rules that a player would notice
 - To reach a hold is to get one hand on it, from the start and with full stamina.
@@ -27,6 +28,7 @@
 - With `--rival-stamina N`, the line below the table reads "In this duel, your rival has N stamina.", and a too tired rival's attempt ends "and your rival has N." Both are so even if N is their build's own.
 - The two climbers can't have the same build. The seed suggests the rival's, which Enter accepts.
 - The player sets first on wall 1. After that, the last wall's loser does.
+- The question for a hold comes right after the wall's key. If the route's last hold is the rival's, it reads "Your rival set g13. Which hold do you set?" each time that it's asked. A finished wall has a blank line after its key.
 - A hold that's mistyped or doesn't count is explained, and costs no turn. If the player can't climb it, they're shown their own attempt alone. If it's a first hold that only their rival can't climb, they're shown the rival's.
 - A printed sequence is the least tiring, and of those the shortest. A climber who's too tired is shown on that sequence, up to the move that fails. One who can't reach is shown as close as their stamina gets them: where a stretch or a swing falls least short, and of those places where the other does.
 - The computer weighs one random option on easy, two on normal and all of them on hard. It prefers a hold that tops out or stumps the player. Next, on hard alone, comes one that the player matches but can't add to. Then comes the one that leaves it furthest ahead on stamina. It looks no further, so it doesn't guard against the player's next hold, and it chooses within about a second.

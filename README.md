@@ -152,4 +152,5 @@ sequence. It's proved that this check only ever refuses a move for lack of stami
 - The rest of what's on a wall, which hold becomes a jug, and that a seed repeats.
 - The prompts, the command line and the exit codes. Each word that `help` offers is tried at each
   kind of prompt.
+- That your turn fits in a terminal of 80 columns by 24 lines, and names your rival's last hold.
 - That the program prints this page's rules, table and samples. The tests read them from here.

@@ -155,17 +155,14 @@ fn human_turn(
   loop {
     options = round.options()
     example = (try options.first()).hold().spot.name()
-    view = "\n{picture.draw(round, options)}\n"
+    question = hold_question(round)
+
+    // With the question and its answer, this fills a terminal of 24 lines.
+    view = "\n{picture.draw(round, options)}"
     Console.print(view)
 
     loop {
-      match prompt.ask(
-        edit input,
-        "Which hold do you set?",
-        view,
-        history.finished,
-        round.builds.rival_stamina,
-      ) {
+      match prompt.ask(edit input, question, view, history.finished, round.builds.rival_stamina) {
         :other(name) if parse_spot(name) is some(spot) => {
           turn = round.set(spot) catch Refusal(refusal) {
             show_refusal(round, spot, refusal)
@@ -183,6 +180,13 @@ fn human_turn(
       }
     }
   }
+}
+
+// On the player's turn, the last hold that was set is their rival's.
+fn hold_question(round: Round) -> Text {
+  question = "Which hold do you set?"
+  last = round.challenges.last() else return question
+  "Your rival set {last.hold().spot.name()}. {question}"
 }
 
 // Returns whether a hold was taken back.

@@ -148,13 +148,14 @@ test "after the duel's result, Enter does what quit does" with scenarios {
 
 // What a word that help offers should print, after this much of a duel.
 fn reply_to(word: Str, so_far: Str) -> Text {
+  below_key = if so_far.ends_with(hold_question) { "" } else { "\n" }
   match word {
     "help" => "\n{help.rules()}\n\n"
     "builds" => "\n{help.builds(rival_stamina: none)}\n\n"
     "wall" => so_far.split_text("\n\n")
         .filter(block => block.starts_with(" 20 |"))
         .last()
-        .map(picture => "\n{picture}\n\n")
+        .map(block => "\n{block.lines().first_items(22).join("\n")}\n{below_key}")
       else "There's no wall yet.\n"
     "try" if so_far.ends_with(hold_question) => {
       example = marked_holds(reply_to("wall", so_far))
@@ -512,8 +513,8 @@ fn outline(reply: Str) -> List<Text> {
   reply.lines().filter(line => not line.starts_with("  [")).map(line => "{line}")
 }
 
-fn ends_try(reply: Str, verdict: Str, tries_left: Int) -> Bool {
-  reply.ends_with("\n{verdict}\nTries left on this wall: {tries_left}.\n{hold_question}")
+fn ends_try(reply: Str, verdict: Str, tries_left: Int, question: Str = hold_question) -> Bool {
+  reply.ends_with("\n{verdict}\nTries left on this wall: {tries_left}.\n{question}")
 }
 
 const would_win = "That would win the wall."
@@ -531,16 +532,16 @@ test "try shows both attempts, twice on each wall" with scenarios {
       "  Got it, with 7 stamina to spare.",
       "That wouldn't win at once.",
       "Tries left on this wall: 1.",
-      "Which hold do you set?",
+      "Your rival set g13. Which hold do you set?",
     ]
     expect second.count("  Got it, with 1 stamina to spare.\n") == 2
-    expect ends_try(second, would_win, 0)
-    expect third == "You have no tries left on this wall.\n{hold_question}"
-    expect too_far == "e18 is 135 cm from g13, and the limit is 125.\n{hold_question}"
+    expect ends_try(second, would_win, 0, question_after("g13"))
+    expect third == "You have no tries left on this wall.\n{question_after("g13")}"
+    expect too_far == "e18 is 135 cm from g13, and the limit is 125.\n{question_after("g13")}"
     expect again == first.replace("on this wall: 1.", "on this wall: 0.")
     expect set.contains("\nYour rival can't climb to any new hold. You take the wall!\n")
     expect next_wall.contains("======== Wall 2 ========\n\nYour rival (springy) sets e8 ")
-    expect ends_try(fresh, would_not_win, 1)
+    expect ends_try(fresh, would_not_win, 1, question_after("e8"))
   })
 }
 
@@ -549,7 +550,7 @@ test "try shows a rival who'd be stumped" with scenarios {
     reply = replies("--seed 24 --level hard", "strong\nbendy\ne10\n", ["try k15"])[0]
     (_, some(rivals)) = reply.cut_text("Your rival (bendy) tries k15:\n") else panic("no attempt")
     expect rivals.contains("  Stuck with both hands on i11: k15 is out of reach.\n")
-    expect ends_try(reply, would_win, 1)
+    expect ends_try(reply, would_win, 1, question_after("i11"))
   })
 }
 
@@ -709,10 +710,10 @@ test "undo reopens a wall that was lost" with scenarios {
       replies("--seed 7", "tall\nspringy\ng9\ne14\n", answers) else panic("each has a reply")
     expect taken_back.starts_with("You take back e14.\n") and taken_back.ends_with(hold_question)
     expect route_holds(taken_back) == ["f6", "g9", "g13"]
-    expect too_soon == "No wall has finished yet.\n{hold_question}"
+    expect too_soon == "No wall has finished yet.\n{question_after("g13")}"
     expect won.ends_with("You take the wall!\nScore: you 1, rival 0.\nPress Enter for wall 2.\n")
     expect next_wall.contains("======== Wall 2 ========\n\nYour rival (springy) sets e8 ")
-    expect review == "{sample_review.replace("you set e14", "you set g18")}{hold_question}"
+    expect review == "{sample_review.replace("you set e14", "you set g18")}{question_after("e8")}"
   })
 }
 
@@ -767,7 +768,7 @@ test "undo leaves a rival's opening hold alone" with scenarios {
     [too_soon, _, taken_back] = replies("--seed 7", "tall\nspringy\ng9\ng18\n\n", [
       "undo", "b9", "undo",
     ]) else panic("each has a reply")
-    expect too_soon == "There's nothing to take back.\n{hold_question}"
+    expect too_soon == "There's nothing to take back.\n{question_after("e8")}"
     expect route_holds(taken_back) == ["f6", "e8"]
   })
 }
@@ -778,9 +779,10 @@ test "after an undo, a try is still free on the same route, and only there" with
     opening = "tall\nspringy\ntry g9\ng7\ntry e10\nundo\n"
     [first, _, second] =
       replies("--seed 7", opening, ["try g9", "g7", "try e10"]) else panic("each has a reply")
-    expect ends_try(first, would_not_win, 0) and ends_try(second, would_not_win, 0)
+    expect ends_try(first, would_not_win, 0)
+    expect ends_try(second, would_not_win, 0, question_after("g8"))
     expect replies("--seed 7", opening, ["i7", "try e10"])[1]
-      == "You have no tries left on this wall.\n{hold_question}"
+      == "You have no tries left on this wall.\n{question_after("g8")}"
   })
 }
 
@@ -1089,20 +1091,15 @@ test "every turn fits in 80 by 24, and names the rival's last hold" with scenari
   yours = Build.all[seed % 4]
   rivals = Build.all.filter(build => build != yours)[seed / 4]
   arguments = arguments_for(seed, Level.all[seed % 3], if seed % 2 == 0 { none } else { seed })
-
-  // The player keeps asking for the wall, and after a while takes a hold back.
-  var answers = "{yours.name}\n{rivals.name}\n"
-  for index, name in blind_answers(seed).first_items(1500) {
-    answers.add("{name}\n")
-    if index % 20 == 0 {
-      answers.add(if index > 40 * seed { "wall\nundo\n" } else { "wall\n" })
-    }
-  }
-
   with_program(() => {
-    output = transcript(arguments, answers)
-    screens = turn_screens(output)
-    expect output.contains("\nYou take back ") and screens.size > 3
+    // The player takes one hold back, and asks for the wall after each answer.
+    (turns, plain) = played_duel(arguments, "{yours.name}\n{rivals.name}\n", seed)
+    turn = turns[seed % turns.size]
+    answers = "{turn.opening}{turn.chosen}\nundo\n{plain[turn.opening.size..]}"
+    screens = turn_screens(transcript(arguments, answers.replace("\n", "\nwall\n")))
+
+    // The undo brings one more turn, and so does the hold that it takes back, if the wall goes on.
+    expect screens.size == 2 * (turns.size + 1) or screens.size == 2 * (turns.size + 2)
     for screen in screens {
       expect screen.size + 1 <= 24  // The answer takes a line too.
       expect screen.all(line => line.char_count() <= 80)

@@ -98,7 +98,7 @@ fn Referee.check_wall(edit self, wall: Wall, do_you_start: Bool) -> Bool {
   }
 
   @check_picture(route, [])
-  @check_lines([verdict(is_your_turn, is_matched, route.target().spot)])
+  @check_lines(["", verdict(is_your_turn, is_matched, route.target().spot)])
   not is_your_turn
 }
 
@@ -131,8 +131,9 @@ fn Referee.options(self, is_you: Bool, wall: Wall, route: Route) -> List<Hold> {
 // The player's hold is the first option that they name. Each answer before it is refused.
 fn Referee.your_hold(edit self, wall: Wall, route: Route, choices: [Hold]) -> Hold {
   @check_picture(route, choices)
+  news = if route.holds.size > 1 { "Your rival set {route.target().spot.name()}. " } else { "" }
   loop {
-    answer = @answer_to("Which hold do you set?")
+    answer = @answer_to("{news}Which hold do you set?")
     if answer.is_empty() {
       example = choices[0].spot.name()
       @check_lines([
@@ -290,7 +291,6 @@ fn Referee.check_picture(edit self, route: Route, choices: [Hold]) {
   }
 
   _ = @take_lines(2)  // These are the columns' letters and the legend.
-  @check_lines([""])
 }
 
 fn columns_marked(cells: Str, mark: u8) -> List<Int> {
