@@ -1109,3 +1109,11 @@ test "every turn fits in 80 by 24, and names the rival's last hold" with scenari
     }
   })
 }
+
+test "a bendy climber reaches a hold that's 183 cm from their foot" with scenarios {
+  with_program(() => {
+    [start, set] = replies("--seed 13", "bendy\n", ["tall", "i10"]) else panic("each has a reply")
+    expect start.contains("  i10: 8 left")
+    expect set.starts_with("\nYou (bendy) set i10 ")
+  })
+}
