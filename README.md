@@ -89,7 +89,7 @@ each hand, and at least the *tuck* below it. In a swing, neither hand travels mo
 | tall    |  200 |   230 |    150 |  100 |   100 |      10 |   1 |      2 |     3 |      4 |
 | springy |  175 |   200 |    135 |   75 |   150 |      10 |   1 |      2 |     3 |      2 |
 | strong  |  160 |   190 |    125 |   75 |   125 |      10 |   1 |      2 |     1 |      4 |
-| bendy   |  160 |   180 |    175 |   50 |   100 |       9 |   1 |      1 |     4 |      5 |
+| bendy   |  160 |   190 |    175 |   50 |   100 |       9 |   1 |      1 |     4 |      5 |
 
 ## What's proved, and what's tested
 **Proved,** against the rules as src/rulebook.stet states them:
@@ -134,8 +134,8 @@ sequence. It's proved that this check only ever refuses a move for lack of stami
 
 **Only tested:**
 - The printed text, who's given each wall, the reason that's given, and the score. A test referee
-  follows seventeen whole duels line by line. They cover each pair of builds and every way to end a
-  wall, and four have a chosen stamina. The referee keeps its own turns and score, and replays each
+  follows eighteen whole duels line by line. They cover each pair of builds and every way to end a
+  wall, and five have a chosen stamina. The referee keeps its own turns and score, and replays each
   sequence and fall in a simple model of the rules. It asks the proved code which holds can be set.
 - That giving your rival their build's own stamina changes no wall, hold or score, in a duel against
   each build.
@@ -149,6 +149,8 @@ sequence. It's proved that this check only ever refuses a move for lack of stami
 - That a climber who can't reach is shown as close as their stamina gets them, and the distances
   that explain it. These are compared with the model.
 - How many options easy and normal weigh, and the rest of what the computer prefers.
+- That no build is hopeless. In 1,200 walls where both climbers take any win and otherwise choose at
+  random, each build has to win from 40% to 60% of its walls.
 - The rest of what's on a wall, which hold becomes a jug, and that a seed repeats.
 - The prompts, the command line and the exit codes. Each word that `help` offers is tried at each
   kind of prompt.

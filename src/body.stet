@@ -8,13 +8,14 @@ import ./wall { Grip, Hold, Spot, bolt_spacing_cm, left_start_chip, right_start_
 // - tuck: the least that each foot stays below each hand
 // - swing: the most that either hand travels in a swing
 //
-// These numbers and the efforts below were tuned by self-play, until no build won much more than
-// half of its rounds against any other.
+// The builds aren't quite even. Bendy wins about 46% of its walls if both climbers take any win and
+// otherwise choose at random, and about 57% if both choose as hard does. test/balance.stet measures
+// the first of those.
 pub table Build | span: u8 | reach: u8 | stride: u8 | tuck: u8 | swing: u8 | stamina: u8 {
   tall          | 200      | 230       | 150        | 100      | 100       | 10
   springy       | 175      | 200       | 135        | 75       | 150       | 10
   strong        | 160      | 190       | 125        | 75       | 125       | 10
-  bendy         | 160      | 180       | 175        | 50       | 100       | 9
+  bendy         | 160      | 190       | 175        | 50       | 100       | 9
 }
 
 pub type Stamina = Int where 1 <= it <= 20, "has to be from 1 to 20"

@@ -1,5 +1,6 @@
 // These tests run the real main on a simulated machine.
 import server/scenarios { run_command }
+import ./fixtures { at }
 import ./referee { Duel }
 import ./wall { Spot, column_letter }
 
@@ -288,13 +289,13 @@ test "a mistyped hold is answered with every word that help offers" with scenari
 
 test "a hold that the player can't climb doesn't count" with scenarios {
   with_program(() => {
-    expect transcript("--seed 13", "bendy\ntall\ni10\n").ends_with("""
-      You (bendy) try i10:
-        [ 9] start
-        [ 9] right foot to g3, left foot off
-        Stuck with both hands on f6: i10 is out of reach.
-        It's 183 cm from the right foot, with a reach of 180.
-        It's a swing of 125 cm, with a limit of 100.
+    expect transcript("--seed 3", "strong\ntall\nf10\n").ends_with("""
+      You (strong) try f10:
+        [10] start
+        [10] right foot off, left foot to i3
+        Stuck with both hands on f6: f10 is out of reach.
+        It's 191 cm from the left foot, with a reach of 190.
+        Nobody can catch a crimp in a swing.
       You can't climb it, so it doesn't count.
       Which hold do you set?
       You untie and go home.
@@ -393,8 +394,8 @@ test "a hard rival who can top out does" with scenarios {
 
 test "a hard rival sets a hold that the player matches, but can't add to" with scenarios {
   with_program(() => {
-    output = transcript("--seed 556 --level hard", "bendy\ntall\ng9\n")
-    (_, some(turn)) = output.cut_text("Your rival (tall) sets g13 ") else panic("it didn't set g13")
+    output = transcript("--seed 550 --level hard", "bendy\ntall\ni8\n")
+    (_, some(turn)) = output.cut_text("Your rival (tall) sets k12 ") else panic("it didn't set k12")
     expect turn.count("  Got it, with ") == 2
     expect turn.contains("\nYou can't climb to any new hold. Your rival takes the wall.\n")
   })
@@ -653,7 +654,7 @@ test "review has nothing to show until a wall has finished" with scenarios {
 
 test "review says so if the rival won a wall with its first hold" with scenarios {
   with_program(() => {
-    [second_wall, review] = replies("--seed 144 --level hard", "bendy\ntall\nj8\nk15\n", [
+    [second_wall, review] = replies("--seed 11377 --level hard", "bendy\ntall\nj7\nh13\n", [
       "", "review",
     ]) else panic("each has a reply")
     expect second_wall.contains("Your rival (tall) sets j9 ")
@@ -666,7 +667,7 @@ test "review says so if the rival won a wall with its first hold" with scenarios
 fn route_holds(output: Str) -> List<Text> {
   rows = output.lines().filter(line => line.contains("|")).reversed()
   rows.filter_map(
-    line => line.find('[').map(at => "{column_letter((at - 5) / 3)}{line[..3].trim()}")
+    line => line.find('[').map(index => "{column_letter((index - 5) / 3)}{line[..3].trim()}")
   )
 }
 
@@ -749,16 +750,18 @@ test "undo reopens the wall that decided the duel" with scenarios {
 test "undo never reaches back to an earlier wall, and isn't used up by asking" with scenarios {
   with_program(() => {
     [after_wall, third_wall, on_turn] = replies(
-      "--seed 144 --level hard",
-      "bendy\ntall\nj8\nk15\n\n",
+      "--seed 11377 --level hard",
+      "bendy\ntall\nj7\nh13\n\n",
       ["undo", "", "undo"],
     ) else panic("each has a reply")
     expect after_wall == "There's nothing to take back.\nPress Enter for wall 3.\n"
     expect on_turn == "There's nothing to take back.\n{hold_question}"
 
     name = marked_holds(third_wall)[0]
-    output =
-      transcript("--seed 144 --level hard", "bendy\ntall\nj8\nk15\n\nundo\n\nundo\n{name}\nundo\n")
+    output = transcript(
+      "--seed 11377 --level hard",
+      "bendy\ntall\nj7\nh13\n\nundo\n\nundo\n{name}\nundo\n",
+    )
     expect output.contains("\nYou take back {name}.\n")
   })
 }
@@ -983,14 +986,29 @@ test "every stamina from 1 to 20 is accepted, and --help says so" with scenarios
   })
 }
 
+// What the output's first picture shows at this spot.
+fn drawn_at(output: Str, name: Str) -> Text {
+  spot = at(name)
+  row = output.lines().first_where(line => line.starts_with("{"{spot.row}".pad_start(3)} |"))
+    else panic("it drew no wall")
+  "{row[5 + 3 * spot.column..8 + 3 * spot.column]}"
+}
+
 test "a wall with no first hold for a very tired rival gets a jug" with scenarios {
   with_program(() => {
-    usual = transcript("--seed 34", "bendy\ntall\n")
-    tired = transcript("--seed 34 --rival-stamina 1", "bendy\ntall\n")
+    usual = transcript("--seed 66", "strong\ntall\n")
+    tired = transcript("--seed 66 --rival-stamina 1", "strong\ntall\n")
     expect tired.contains(hold_question) and not tired.contains("Score: ")
-    expect usual.contains("\n  7 | O     .       (O)          .  = |")
-    expect tired.contains("\n  7 | O     .       (U)          .  = |")
-    expect marked_holds(tired) == ["f7"]
+    expect drawn_at(usual, "e7") == "(=)" and drawn_at(tired, "e7") == "(U)"
+    expect marked_holds(tired) == ["e7"]
+  })
+}
+
+test "a wall stays as it is if the tired rival has one first hold" with scenarios {
+  with_program(() => {
+    output = transcript("--seed 34 --rival-stamina 1", "bendy\ntall\n")
+    expect drawn_at(output, "f7") == " O " and not output.contains("become a jug")
+    expect marked_holds(output) == ["j8"] and output.contains("|  j8: 8 left\n")
   })
 }
 
@@ -998,6 +1016,7 @@ test "the referee agrees with duels against tired and tireless rivals" with scen
   set_time_limit(120s)
   (seed, level, yours, rivals, stamina) = each(
     (34, Level.normal, Build.bendy, Build.tall, 1),
+    (29, Level.hard, Build.strong, Build.tall, 1),  // Wall 2 gets a jug.
     (2, Level.hard, Build.tall, Build.bendy, 3),
     (5, Level.easy, Build.springy, Build.strong, 6),
     (3, Level.hard, Build.strong, Build.springy, 20),

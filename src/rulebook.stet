@@ -24,7 +24,7 @@ spec fn numbers(build: Build) -> [u8] {
 claim numbers(:tall) == [200, 230, 150, 100, 100, 10, 1, 2, 3, 4]
 claim numbers(:springy) == [175, 200, 135, 75, 150, 10, 1, 2, 3, 2]
 claim numbers(:strong) == [160, 190, 125, 75, 125, 10, 1, 2, 1, 4]
-claim numbers(:bendy) == [160, 180, 175, 50, 100, 9, 1, 1, 4, 5]
+claim numbers(:bendy) == [160, 190, 175, 50, 100, 9, 1, 1, 4, 5]
 
 // Both hands start on f6, and the feet on e1 and g1.
 claim start_pose == Pose {

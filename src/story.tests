@@ -49,16 +49,16 @@ test "a hold that's too far across is measured from a hand" {
 }
 
 test "a climber who nearly makes a swing is shown their best stretch too" {
-  expect told(:bendy, route_of([hold("e10", :jug)], ["b3"])).lines().last_items(2) == [
-    "It's 191 cm from the left foot, with a reach of 180.",
+  expect told(:bendy, route_of([hold("e10", :jug)], ["a3"])).lines().last_items(2) == [
+    "It's 202 cm from the left foot, with a reach of 190.",
     "It's a swing of 104 cm, with a limit of 100.",
   ]
 }
 
 test "a climber who nearly makes a stretch is shown their best swing too" {
-  route = route_of([hold("j7", :crimp), hold("k11", :jug)], ["i4"])
+  route = route_of([hold("j7", :crimp), hold("k11", :jug)], ["h4"])
   expect told(:bendy, route).lines().last_items(2) == [
-    "It's 183 cm from the left foot, with a reach of 180.",
+    "It's 191 cm from the left foot, with a reach of 190.",
     "It's a swing of 104 cm, with a limit of 100.",
   ]
 }
