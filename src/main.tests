@@ -872,6 +872,7 @@ test "the referee agrees with each try and review of a duel" with scenarios {
 }
 
 const lengths_note = "Lengths are in cm. The last four columns are what a move costs in stamina.\n"
+const stride_note = "Both feet may share a chip or a hold, so stride never decides who gets up.\n"
 
 // The first line of each attempt whose heading begins this way.
 fn starts_of(heading: Str, output: Str) -> List<Text> {
@@ -1134,5 +1135,16 @@ test "a bendy climber reaches a hold that's 183 cm from their foot" with scenari
     [start, set] = replies("--seed 13", "bendy\n", ["tall", "i10"]) else panic("each has a reply")
     expect start.contains("  i10: 8 left")
     expect set.starts_with("\nYou (bendy) set i10 ")
+  })
+}
+
+test "the table doesn't sell bendy by its stride, and says why" with scenarios {
+  with_program(() => {
+    output = transcript("--seed 7 --rival-stamina 7", "builds\n")
+    expect output.count("\nbendy    steps high, and likes slopers\n") == 2
+    expect output.count(
+      "\nbendy     160    190     175    50    100        9    1       1      4       5\n"
+    ) == 2
+    expect output.count("{lengths_note}{stride_note}In this duel, your rival has 7 stamina.\n") == 2
   })
 }
