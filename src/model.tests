@@ -14,15 +14,20 @@ fn cm_between(a: Spot, b: Spot) -> F64 {
   25.0 * F64((a.column - b.column).pow(2) + (a.row - b.row).pow(2)).sqrt()
 }
 
-fn is_possible(build: Build, limbs: Limbs) -> Bool {
+// The model can ignore one of a build's lengths, to show what it decides.
+pub type Length = span | reach | stride | tuck | swing
+
+fn is_possible(build: Build, limbs: Limbs, ignored: Length?) -> Bool {
   for i in 0..4 {
     for j in i + 1..4 {
       a = limbs[i] else continue
       b = limbs[j] else continue
+      cm = cm_between(a, b)
       fits = match (i, j) {
-        (0, 1) => cm_between(a, b) <= F64(build.span) and a.column <= b.column + 1
-        (2, 3) => cm_between(a, b) <= F64(build.stride) and a.column <= b.column
-        else => cm_between(a, b) <= F64(build.reach) and 25 * (a.row - b.row) >= build.tuck
+        (0, 1) => (cm <= F64(build.span) or ignored == :span) and a.column <= b.column + 1
+        (2, 3) => (cm <= F64(build.stride) or ignored == :stride) and a.column <= b.column
+        else => (cm <= F64(build.reach) or ignored == :reach)
+          and (25 * (a.row - b.row) >= build.tuck or ignored == :tuck)
       }
 
       if not fits { return false }
@@ -33,7 +38,12 @@ fn is_possible(build: Build, limbs: Limbs) -> Bool {
 }
 
 // Lists the positions that are one move away, with the stamina that each takes.
-pub fn next_positions(build: Build, route: Route, limbs: Limbs) -> List<(Limbs, Int)> {
+pub fn next_positions(
+  build: Build,
+  route: Route,
+  limbs: Limbs,
+  ignored: Length? = none,
+) -> List<(Limbs, Int)> {
   var next = List<(Limbs, Int)>()
   feet_on = limbs[2..].count(foot => foot is not none)
   for hold in route.holds {
@@ -46,7 +56,7 @@ pub fn next_positions(build: Build, route: Route, limbs: Limbs) -> List<(Limbs, 
 
     is_near =
       limbs[..2].all(hand => hand is some(from) and cm_between(from, hold.spot) <= F64(build.swing))
-    if is_near and hold.grip != :crimp {
+    if (is_near or ignored == :swing) and hold.grip != :crimp {
       next.push(([spot, spot, none, none], grip + swing_effort(build)))
     }
   }
@@ -58,18 +68,18 @@ pub fn next_positions(build: Build, route: Route, limbs: Limbs) -> List<(Limbs, 
     next.push(([limbs[0], limbs[1], limbs[2], place], 0))
   }
 
-  next.filter(((after, _)) => is_possible(build, after))
+  next.filter(((after, _)) => is_possible(build, after, ignored))
 }
 
 // The least effort that gets to each position, and then the fewest moves. It lowers them until
 // nothing changes.
-pub fn easiest_ways(build: Build, route: Route) -> Map<Limbs, (Int, Int)> {
+pub fn easiest_ways(build: Build, route: Route, ignored: Length? = none) -> Map<Limbs, (Int, Int)> {
   var least = Map<Limbs, (Int, Int)>(), changed = Deque<Limbs>()
   least[start] = (0, 0)
   changed.push_back(start)
   while changed.pop_front() is some(limbs) {
     (spent, move_count) = least.get(limbs) else panic("it was recorded when it was queued")
-    for (after, effort) in next_positions(build, route, limbs) {
+    for (after, effort) in next_positions(build, route, limbs, ignored) {
       way = (spent + effort, move_count + 1)
       if least.get(after) is some(known) and known <= way { continue }
       least[after] = way
