@@ -25,7 +25,7 @@
 - A climber may skip holds.
 - A first hold that both can climb counts, even if it can't be added to. So a wall can, rarely, be won before the loser has had a turn.
 - If a wall has no first hold that both can climb, the leftmost hold from d7 to h7 becomes a jug, which anyone can climb with 1 stamina. Nothing is said about it.
-- With `--rival-stamina N`, the line below the table reads "In this duel, your rival has N stamina.", and a too tired rival's attempt ends "and your rival has N." Both are so even if N is their build's own.
+- With `--rival-stamina N`, the last line below the table reads "In this duel, your rival has N stamina.", and a too tired rival's attempt ends "and your rival has N." Both are so even if N is their build's own.
 - The two climbers can't have the same build. The seed suggests the rival's, which Enter accepts.
 - The player sets first on wall 1. After that, the last wall's loser does.
 - The question for a hold comes right after the wall's key. If the route's last hold is the rival's, it reads "Your rival set g13. Which hold do you set?" each time that it's asked. A finished wall has a blank line after its key.

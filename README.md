@@ -83,6 +83,7 @@ the start becomes a jug, so that whoever opens the wall has a hold to set.
 A body starts with both hands on f6, and its feet on e1 and g1. A foot may also hang. Hands stay
 within the *span* of each other, and feet within the *stride*. Each foot is within the *reach* of
 each hand, and at least the *tuck* below it. In a swing, neither hand travels more than the *swing*.
+Both feet may share a chip or a hold, so stride never decides who gets up.
 
 | Build   | Span | Reach | Stride | Tuck | Swing | Stamina | Jug | Sloper | Crimp | +Swing |
 |---------|-----:|------:|-------:|-----:|------:|--------:|----:|-------:|------:|-------:|
@@ -151,6 +152,8 @@ sequence. It's proved that this check only ever refuses a move for lack of stami
 - How many options easy and normal weigh, and the rest of what the computer prefers.
 - That no build is hopeless. In 1,200 walls where both climbers take any win and otherwise choose at
   random, each build has to win from 40% to 60% of its walls.
+- That stride never decides who gets up, and that each other length can. The model climbs 200 routes
+  on real walls, with and without each limit.
 - The rest of what's on a wall, which hold becomes a jug, and that a seed repeats.
 - The prompts, the command line and the exit codes. Each word that `help` offers is tried at each
   kind of prompt.

@@ -9,7 +9,7 @@ table knack(build: Build) -> Str {
   :tall    => "reaches past holds, but can't fold up"
   :springy => "swings far, and cheaply"
   :strong  => "makes light work of crimps"
-  :bendy   => "steps high and wide, and likes slopers"
+  :bendy   => "steps high, and likes slopers"
 }
 
 pub fn builds(rival_stamina: Stamina?) -> Text {
@@ -37,6 +37,7 @@ pub fn builds(rival_stamina: Stamina?) -> Text {
 
     {unicode.format_table(rows, alignments).trim_end()}
     Lengths are in cm. The last four columns are what a move costs in stamina.
+    Both feet may share a chip or a hold, so stride never decides who gets up.
     """
 
   stamina = rival_stamina else return usual

@@ -910,7 +910,8 @@ test "the chosen stamina follows the usual table, wherever that's printed" with 
 test "without the option, nothing follows the table" with scenarios {
   with_program(() => {
     output = transcript("--seed 7", "tall\nspringy\nbuilds\nzz\n")
-    expect output.count("{lengths_note}\n") == 2 and not output.contains("In this duel")
+    expect output.count("{lengths_note}{stride_note}\n") == 2
+      and not output.contains("In this duel")
   })
 }
 
@@ -978,7 +979,7 @@ test "every stamina from 1 to 20 is accepted, and --help says so" with scenarios
   with_program(() => {
     for stamina in 1..=20 {
       expect transcript("--rival-stamina {stamina}", "")
-        .contains("{lengths_note}In this duel, your rival has {stamina} stamina.\n")
+        .contains("{stride_note}In this duel, your rival has {stamina} stamina.\n")
     }
 
     expect transcript("--help", "")
@@ -1054,7 +1055,7 @@ test "giving the rival their build's own stamina changes only two lines" with sc
     expect usual.contains("Press Enter to leave.")
     expect transcript(arguments_for(seed, level, stamina), answers)
       == usual
-        .replace(lengths_note, "{lengths_note}In this duel, your rival has {stamina} stamina.\n")
+        .replace(stride_note, "{stride_note}In this duel, your rival has {stamina} stamina.\n")
         .replace("and a {rivals.name} climber has", "and your rival has")
   })
 }
@@ -1146,5 +1147,6 @@ test "the table doesn't sell bendy by its stride, and says why" with scenarios {
       "\nbendy     160    190     175    50    100        9    1       1      4       5\n"
     ) == 2
     expect output.count("{lengths_note}{stride_note}In this duel, your rival has 7 stamina.\n") == 2
+    expect readme.contains(stride_note)
   })
 }
