@@ -1006,6 +1006,36 @@ test "a wall with no first hold for a very tired rival gets a jug" with scenario
   })
 }
 
+const jug_note = "e7 has become a jug, so that this wall has a first hold.\n"
+
+test "the player is told once of a hold that has become a jug" with scenarios {
+  with_program(() => {
+    [start, set, wall, taken_back] = replies(
+      "--seed 66 --level hard --rival-stamina 1",
+      "strong\n",
+      ["tall", "e7", "wall", "undo"],
+    ) else panic("each has a reply")
+    expect start.contains("\n======== Wall 1 ========\n{jug_note}")
+    expect [start, set, wall, taken_back].join("").count("become a jug") == 1
+    expect set.contains("\nYour rival (tall) sets a9 ")
+    expect drawn_at(taken_back, "e7") == "(U)" and marked_holds(taken_back) == ["e7"]
+    expect taken_back.ends_with("\n{hold_question}")
+
+    usual = transcript("--seed 66 --level hard", "strong\ntall\n")
+    expect drawn_at(usual, "e7") == "(=)" and not usual.contains("become a jug")
+  })
+}
+
+test "the player is told of the jug when their rival opens the wall" with scenarios {
+  with_program(() => {
+    output = transcript("--seed 29 --level hard --rival-stamina 1", "strong\ntall\nc10\nh15\n\n")
+    (first, some(second)) = output.cut_text("======== Wall 2 ========\n") else panic("no wall 2")
+    expect first.contains("\nScore: you 1, rival 0.\n") and not first.contains("become a jug")
+    expect second.starts_with("{jug_note}\nYour rival (tall) sets e7 (jug), ")
+    expect second.ends_with("\n{question_after("e7")}You untie and go home.\n")
+  })
+}
+
 test "a wall stays as it is if the tired rival has one first hold" with scenarios {
   with_program(() => {
     output = transcript("--seed 34 --rival-stamina 1", "bendy\ntall\n")
