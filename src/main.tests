@@ -2,7 +2,7 @@
 import server/scenarios { run_command }
 import ./fixtures { at }
 import ./referee { Duel }
-import ./wall { Spot, column_letter }
+import ./wall { Spot, column_letter, generate }
 
 fn with_program(scene: fn()) { scenarios.run(main, autostart: false, scene) }
 
@@ -1041,6 +1041,34 @@ test "a wall stays as it is if the tired rival has one first hold" with scenario
     output = transcript("--seed 34 --rival-stamina 1", "bendy\ntall\n")
     expect drawn_at(output, "f7") == " O " and not output.contains("become a jug")
     expect marked_holds(output) == ["j8"] and output.contains("|  j8: 8 left\n")
+  })
+}
+
+// The spots where the output's first picture isn't this seed's usual first wall.
+fn changed_spots(output: Str, seed: Int) -> List<Text> {
+  usual = generate(seed, 1)
+  spots = List.filled_by(11 * 20, index => Spot { column: index % 11, row: 1 + index / 11 })
+  spots
+    .filter(spot => drawn_at(output, spot.name())[1..2] != referee.symbol_at(usual, spot))
+    .map(spot => spot.name())
+}
+
+test "a wall differs from its seed's usual one by just the hold that's named" with scenarios {
+  set_time_limit(120s)
+  (builds, stamina) = each(("strong\ntall\n", 1), ("bendy\nspringy\n", 1), ("tall\nbendy\n", 3))
+  with_program(() => {
+    var named_count = 0
+    for seed in 0..100 {
+      output = transcript("--seed {seed} --rival-stamina {stamina}", builds)
+      named = output.lines().filter_map(
+        line => line.strip_suffix(" has become a jug, so that this wall has a first hold.")
+      )
+      expect changed_spots(output, seed) == named.map(name => "{name}")
+      expect named.size <= 1 and named.all(name => drawn_at(output, name) == "(U)")
+      named_count += named.size
+    }
+
+    if stamina == 1 { expect named_count > 0 }
   })
 }
 

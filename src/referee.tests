@@ -43,7 +43,15 @@ pub fn check_duel(duel: Duel, transcript: Str) {
 
     referee.check_lines(["", "======== Wall {number} ========"])
 
-    have_you_won = referee.check_wall(referee.wall(number), do_you_start)
+    wall = referee.wall(number)
+    usual = generate(duel.seed, number)
+    for hold in wall.holds.filter(hold => not usual.holds.has(hold)) {
+      referee.check_lines([
+        "{hold.spot.name()} has become a jug, so that this wall has a first hold.",
+      ])
+    }
+
+    have_you_won = referee.check_wall(wall, do_you_start)
     if have_you_won { won += 1 } else { lost += 1 }
     do_you_start = not have_you_won
     referee.check_lines(["Score: you {won}, rival {lost}."])
@@ -97,7 +105,7 @@ fn Referee.check_wall(edit self, wall: Wall, do_you_start: Bool) -> Bool {
     is_matched = @check_attempt(is_your_turn, route)
   }
 
-  @check_picture(route, [])
+  @check_picture(wall, route, [])
   @check_lines(["", verdict(is_your_turn, is_matched, route.target().spot)])
   not is_your_turn
 }
@@ -130,7 +138,7 @@ fn Referee.options(self, is_you: Bool, wall: Wall, route: Route) -> List<Hold> {
 
 // The player's hold is the first option that they name. Each answer before it is refused.
 fn Referee.your_hold(edit self, wall: Wall, route: Route, choices: [Hold]) -> Hold {
-  @check_picture(route, choices)
+  @check_picture(wall, route, choices)
   news = if route.holds.size > 1 { "Your rival set {route.target().spot.name()}. " } else { "" }
   loop {
     answer = @answer_to("{news}Which hold do you set?")
@@ -277,12 +285,17 @@ fn Referee.rivals_lead(self, wall: Wall, route: Route, hold: Hold) -> Int {
   (stamina_left(@climber(is_you: false), route, hold) else panic("it's an option")) - yours
 }
 
-// The picture marks just the route and the player's options, with the stamina that each leaves.
-fn Referee.check_picture(edit self, route: Route, choices: [Hold]) {
+// The picture shows this wall. It marks just the route and the player's options, with the stamina
+// that each leaves.
+fn Referee.check_picture(edit self, wall: Wall, route: Route, choices: [Hold]) {
   @check_lines([""])
   for index, line in @take_lines(20) {
     row = 20 - index
     [_, cells, labels] = line.split('|').list() else panic("a row has two edges")
+    for column in 0..11 {
+      expect cells[3 * column + 1..3 * column + 2] == symbol_at(wall, Spot { column, row })
+    }
+
     in_row = choices.filter(hold => hold.spot.row == row)
     expect columns_marked(cells, '[')
       == route.holds.filter(hold => hold.spot.row == row).map(hold => Int(hold.spot.column))
@@ -291,6 +304,11 @@ fn Referee.check_picture(edit self, route: Route, choices: [Hold]) {
   }
 
   _ = @take_lines(2)  // These are the columns' letters and the legend.
+}
+
+pub fn symbol_at(wall: Wall, spot: Spot) -> Str {
+  hold = wall.hold_at(spot) else return if wall.chips.has(spot) { "." } else { " " }
+  hold.grip.symbol
 }
 
 fn columns_marked(cells: Str, mark: u8) -> List<Int> {
