@@ -1,7 +1,7 @@
 # Notes
 
 ## Open questions
-- Is a jug the right way to open a wall for a very tired rival? With `--rival-stamina` below 4, a wall may have no first hold that both climbers can climb. That's about 2 walls in 100 for a tall or springy rival with 1, and very rare otherwise. By rule 7 none would count, so whoever opens would lose without a turn, which rule 8 forbids. On just those walls, one hold above the start becomes a jug, so the seed's wall differs by that hold. The other ways out are to deal another wall, or to refuse so low a stamina.
+None.
 
 ## Rules that must always hold
 1. A challenge counts only if its setter can climb it.
@@ -19,12 +19,13 @@
 13. With `--rival-stamina N`, the rival never spends more than N stamina on a climb, and is never called too tired when N is enough.
 14. Giving the rival just the stamina that their build already has changes no wall, hold or score.
 15. When the wall is drawn for the player's turn, all of it, its key, the question and their answer fit in 80 columns by 24 lines.
+16. A wall differs from its seed's usual one just when the player is told so, and only by the hold that's named.
 
 ## Other rules that a player would notice
 - To reach a hold is to get one hand on it, from the start and with full stamina.
 - A climber may skip holds.
 - A first hold that both can climb counts, even if it can't be added to. So a wall can, rarely, be won before the loser has had a turn.
-- If a wall has no first hold that both can climb, the leftmost hold from d7 to h7 becomes a jug, which anyone can climb with 1 stamina. Nothing is said about it.
+- If a wall has no first hold that both can climb, the leftmost hold from d7 to h7 becomes a jug, which anyone can climb with 1 stamina. The line right after the wall's heading then reads "e7 has become a jug, so that this wall has a first hold." It's printed once for the wall, whoever opens it, and not again after `wall` or `undo`.
 - With `--rival-stamina N`, the last line below the table reads "In this duel, your rival has N stamina.", and a too tired rival's attempt ends "and your rival has N." Both are so even if N is their build's own.
 - The two climbers can't have the same build. The seed suggests the rival's, which Enter accepts.
 - The player sets first on wall 1. After that, the last wall's loser does.

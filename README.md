@@ -62,7 +62,8 @@ you, `try` and `review` all go by N. The table of builds keeps its usual numbers
 gives N.
 
 A rival with less than 4 may be too tired for every first hold on a wall. Then one hold just above
-the start becomes a jug, so that whoever opens the wall has a hold to set.
+the start becomes a jug, so that whoever opens the wall has a hold to set. The line after the wall's
+heading names that hold, and the rest of the wall is the seed's usual one.
 
 ## The rules
 - You and your rival take turns to add a hold to the route. It has to be higher than the last, and

@@ -34,12 +34,21 @@ pub fn play(edit input: io.Reader, seed: Int, builds: Builds, level: Level, edit
   var history = History(rng), first_setter = Player.human
   while duel_winner(history) is none {
     history.begin_wall()
-    Console.print("\n======== Wall {history.wall_number} ========")
-
-    var round = Round.open(wall.generate(seed, history.wall_number), builds, first_setter)
+    var round = open_wall(seed, history.wall_number, builds, first_setter)
     play_wall(edit input, edit round, level, edit rng, edit history)
     first_setter = round.setter
   }
+}
+
+fn open_wall(seed: Int, number: Int, builds: Builds, setter: Player) -> Round {
+  Console.print("\n======== Wall {number} ========")
+  opening = Round.open(wall.generate(seed, number), builds, setter)
+  if opening.new_jug is some(spot) { show_new_jug(spot) }
+  opening.round
+}
+
+fn show_new_jug(spot: Spot) {
+  Console.print("{spot.name()} has become a jug, so that this wall has a first hold.")
 }
 
 fn duel_winner(history: History) -> Player? {

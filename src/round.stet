@@ -79,23 +79,30 @@ pub fn Round.new(wall: Wall, builds: Builds, setter: Player) -> Round {
   Round { wall, builds, route: Route(wall), setter }
 }
 
+// A wall's round before any hold is set, and the hold that was made a jug for it, if one was.
+pub data Opening { round: Round, new_jug: Spot? }
+
 // Begins a wall. A rival with very little stamina may have no first hold that they can climb, which
 // would leave either climber with nothing to set. Only then is the wall changed.
-pub fn Round.open(wall: Wall, builds: Builds, setter: Player) -> Round {
+pub fn Round.open(wall: Wall, builds: Builds, setter: Player) -> Opening {
   proved require has_easy_opener(wall.holds)
-  claim result.builds == builds and result.setter == setter and result.challenges.is_empty()
-  claim not result.has_no_hold_to_set()
+  claim result.round.builds == builds and result.round.setter == setter
+  claim result.round.challenges.is_empty() and not result.round.has_no_hold_to_set()
 
-  claim if not Round(wall, builds, setter).has_no_hold_to_set() { result.wall == wall }
-  claim if builds.rival_stamina is none or builds.of(:computer).stamina >= 4 { result.wall == wall }
+  claim if not Round(wall, builds, setter).has_no_hold_to_set() { result.round.wall == wall }
+  claim if builds.rival_stamina is none or builds.of(:computer).stamina >= 4 {
+    result.round.wall == wall
+  }
 
   round = Round(wall, builds, setter)
   proof opener_has_a_hold(round)
-  if round.has_an_option() { return round }
+  if round.has_an_option() { return Opening { round, new_jug: none } }
 
-  eased = Round(wall.with_jug_opener(), builds, setter)
+  var eased_wall = wall
+  new_jug = eased_wall.make_opener_a_jug()
+  eased = Round(eased_wall, builds, setter)
   proof opener_has_a_hold(eased)
-  eased
+  Opening { round: eased, new_jug }
 }
 
 // Whatever their builds, both climbers can climb an easy opener if the computer has the stamina for

@@ -81,7 +81,7 @@ test "a hold on the top row is an option, and leaves none after it" {
 
 test "whoever sets first has a hold to set" (pair: Builds, setter: Player, seed: Int, number: Int) {
   wall = generate(seed, number)
-  round = Round.open(wall, pair, setter)
+  round = Round.open(wall, pair, setter).round
   expect not round.options().is_empty()
   if pair.of(:computer).stamina >= 4 {
     expect round.wall == wall and round.options().any(option => option.hold().spot.row == 7)
@@ -101,17 +101,20 @@ test "a wall gets a jug only if the rival is too tired for every first hold" {
   setter = each(Player.all)
 
   left_alone = Round.open(wall, Builds { ..builds, rival_stamina: 2 }, setter)
-  expect left_alone.wall == wall and option_names(left_alone) == ["g7"]
+  expect left_alone.round.wall == wall and left_alone.new_jug is none
+  expect option_names(left_alone.round) == ["g7"]
 
   eased = Round.open(wall, Builds { ..builds, rival_stamina: 1 }, setter)
-  expect eased.wall == wall_of([hold("e7", :jug)] + others) and option_names(eased) == ["e7"]
+  expect eased.round.wall == wall_of([hold("e7", :jug)] + others) and eased.new_jug == at("e7")
+  expect option_names(eased.round) == ["e7"]
 }
 
 test "real walls can be opened against a rival with 1 stamina, and a few need the jug" {
   var eased = 0
   for seed in 0..200 {
     wall = generate(seed, 1)
-    round = Round.open(wall, Builds { human: :bendy, computer: :tall, rival_stamina: 1 }, :human)
+    round =
+      Round.open(wall, Builds { human: :bendy, computer: :tall, rival_stamina: 1 }, :human).round
     expect round.has_an_option()
     if round.wall != wall { eased += 1 }
   }

@@ -81,15 +81,15 @@ pub spec fn first_easy_opener(holds: [Hold]) -> Hold? {
   holds.first_where(hold => hold.spot.row == 7 and 3 <= hold.spot.column <= 7)
 }
 
-// Makes the first easy opener a jug, which any build can climb with 1 stamina.
-pub fn Wall.with_jug_opener(take self) -> Wall {
+// Makes the first easy opener a jug, which any build can climb with 1 stamina. Returns where it is.
+pub fn Wall.make_opener_a_jug(edit self) -> Spot {
   proved require has_easy_opener(@holds)
-  claim first_easy_opener(result.holds) is some(opener) and opener.grip == :jug
+  claim first_easy_opener(@holds) is some(opener) and opener.grip == :jug
 
   index = @holds.find_where(hold => hold.spot.row == 7 and is_easy_opener(hold.spot))
     else panic("every wall has an easy opener")
   @holds[index].grip = :jug
-  self
+  @holds[index].spot
 }
 
 // Returns one of a seed's walls. The holds are in order, from the bottom up and then left to right.

@@ -12,7 +12,7 @@ const wall_count = 1200
 fn winning_build(seed: Size) -> Build {
   human = Build.all[seed % 4]
   computer = Build.all.filter(build => build != human)[seed / 4 % 3]
-  var round = Round.open(wall.generate(seed, 1), Builds { human, computer }, :human)
+  var round = Round.open(wall.generate(seed, 1), Builds { human, computer }, :human).round
   var rng = random.stream(seed, 0)
   loop {
     previews = round.options().map(option => {
