@@ -24,7 +24,7 @@ None.
 ## Other rules that a player would notice
 - To reach a hold is to get one hand on it, from the start and with full stamina.
 - A climber may skip holds.
-- A first hold that both can climb counts, even if it can't be added to. So a wall can, rarely, be won before the loser has had a turn.
+- A first hold that both can climb counts, even if it can't be added to. So a wall can be won before the loser has had a turn. That's rare with the builds' own stamina, but common against a tired rival, and README.md says how common.
 - If a wall has no first hold that both can climb, the leftmost hold from d7 to h7 becomes a jug, which anyone can climb with 1 stamina. The line right after the wall's heading then reads "e7 has become a jug, so that this wall has a first hold." It's printed once for the wall, whoever opens it, and not again after `wall` or `undo`.
 - With `--rival-stamina N`, the last line below the table reads "In this duel, your rival has N stamina.", and a too tired rival's attempt ends "and your rival has N." Both are so even if N is their build's own.
 - The two climbers can't have the same build. The seed suggests the rival's, which Enter accepts.

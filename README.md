@@ -61,6 +61,10 @@ costs them and your own body stay the same. The holds that they set, the holds t
 you, `try` and `review` all go by N. The table of builds keeps its usual numbers, and a line below it
 gives N.
 
+Against a tired rival, you can often win a wall before they've had a turn to set. They match your
+first hold, but can't add to it. You have such a hold on about 76% of walls when they have 1 stamina,
+29% with 4, and 3% with 7.
+
 A rival with less than 4 may be too tired for every first hold on a wall. Then one hold just above
 the start becomes a jug, so that whoever opens the wall has a hold to set. The line after the wall's
 heading names that hold, and the rest of the wall is the seed's usual one.
@@ -155,6 +159,7 @@ sequence. It's proved that this check only ever refuses a move for lack of stami
   random, each build has to win from 40% to 60% of its walls.
 - That stride never decides who gets up, and that each other length can. The model climbs 200 routes
   on real walls, with and without each limit.
+- Roughly how often a first hold beats a tired rival, on 120 walls. The figures above are from 7,200.
 - The rest of what's on a wall, which hold becomes a jug, and that a seed repeats.
 - The prompts, the command line and the exit codes. Each word that `help` offers is tried at each
   kind of prompt.

@@ -132,3 +132,19 @@ test "a round can be wound back to each of its turns" (pair: Builds, setter: Pla
 
   for index, was in earlier { expect round.before(index) == was }
 }
+
+test "a first hold beats a tired rival about as often as README.md says" {
+  set_time_limit(120s)
+  (stamina, percent) = each((1, 76), (4, 29), (7, 3))
+  var winnable = 0
+  for seed in 0..120 {
+    human = Build.all[seed % 4]
+    computer = Build.all.filter(build => build != human)[seed / 4 % 3]
+    pair = Builds { human, computer, rival_stamina: stamina }
+    round = Round.open(generate(seed, 1), pair, :human).round
+    if round.options().any(option => round.preview(option.hold().spot).is_win) { winnable += 1 }
+  }
+
+  // On so few walls, chance moves the share by about 4 points.
+  expect (100 * winnable / 120 - percent).abs() <= 8
+}
