@@ -118,6 +118,8 @@ Both feet may share a chip or a hold, so stride never decides who gets up.
 - Whoever opens a wall has a hold to set, on every wall of every seed. Nobody loses a wall by failing
   to match its first hold. A wall is changed only if it has no first hold to set, which takes a
   rival with less than 4 stamina.
+- A wall differs from its seed's usual one just when you're told so as it begins, and only by the
+  hold that's named, which wasn't a jug and now is.
 - A wall ends only when a climber has no way up to the other's hold, or has no hold to set. That
   climber sets first on the next wall, and the player does on the first.
 - `try` and `review` find that a hold wins just when it tops out, stumps the other climber or leaves
@@ -160,7 +162,8 @@ sequence. It's proved that this check only ever refuses a move for lack of stami
 - That stride never decides who gets up, and that each other length can. The model climbs 200 routes
   on real walls, with and without each limit.
 - Roughly how often a first hold beats a tired rival, on 120 walls. The figures above are from 7,200.
-- The rest of what's on a wall, which hold becomes a jug, and that a seed repeats.
+- The rest of what's on a wall, which hold becomes a jug, the words and the place of the line that
+  says so, and that a seed repeats.
 - The prompts, the command line and the exit codes. Each word that `help` offers is tried at each
   kind of prompt.
 - That your turn fits in a terminal of 80 columns by 24 lines, and names your rival's last hold.

@@ -9,7 +9,7 @@ import ./round { Builds, Player, Refusal, Round, Turn, max_gap_cm }
 import ./rulebook { can_climb }
 import ./search { Attempt }
 import ./story
-import ./wall { Spot, parse_spot }
+import ./wall { Spot, differs_by_a_jug, parse_spot }
 
 pub const walls_to_win = 3
 
@@ -18,6 +18,14 @@ type Ending = stuck | no_hold_to_set
 
 pub fn play(edit input: io.Reader, seed: Int, builds: Builds, level: Level, edit rng: Rng) {
   claim before play_wall(_, next, _, _, _) { next.builds == builds and next.challenges.is_empty() }
+
+  // Each wall is played as it was opened.
+  claim before play_wall(_, next, _, _, so_far) {
+    last open_wall(from, number, _, _) returned opened
+      and from == seed
+      and number == so_far.wall_number
+      and next.wall == opened.wall
+  }
 
   // Whoever opens a wall has a hold to set.
   claim before play_wall(_, next, _, _, _) { not next.has_no_hold_to_set() }
@@ -33,6 +41,12 @@ pub fn play(edit input: io.Reader, seed: Int, builds: Builds, level: Level, edit
 
   var history = History(rng), first_setter = Player.human
   while duel_winner(history) is none {
+    invariant if verdict called {
+      last verdict(ended, _) returned _ and first_setter == ended.setter
+    } else {
+      first_setter == :human
+    }
+
     history.begin_wall()
     var round = open_wall(seed, history.wall_number, builds, first_setter)
     play_wall(edit input, edit round, level, edit rng, edit history)
@@ -41,6 +55,16 @@ pub fn play(edit input: io.Reader, seed: Int, builds: Builds, level: Level, edit
 }
 
 fn open_wall(seed: Int, number: Int, builds: Builds, setter: Player) -> Round {
+  // The wall differs from the seed's usual one just when the player is told so, and only by the
+  // hold that's named.
+  claim (show_new_jug called) == (result.wall != wall.generate(seed, number))
+  claim if show_new_jug called {
+    last show_new_jug(spot) returned _
+      and differs_by_a_jug(wall.generate(seed, number), result.wall, spot)
+  }
+
+  claim show_new_jug.calls.size <= 1
+
   Console.print("\n======== Wall {number} ========")
   opening = Round.open(wall.generate(seed, number), builds, setter)
   if opening.new_jug is some(spot) { show_new_jug(spot) }

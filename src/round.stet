@@ -5,7 +5,7 @@ import ./climb { Climb }
 import ./route { Route }
 import ./rulebook { can_climb, may_follow, anyone_climbs_an_easy_opener }
 import ./search { Attempt, attempt }
-import ./wall { Hold, Spot, Wall, first_easy_opener, has_easy_opener, start_hold }
+import ./wall { Hold, Spot, Wall, differs_by_a_jug, first_easy_opener, has_easy_opener, start_hold }
 
 // A new hold is at most this far from the one before.
 pub const max_gap_cm: u8 = 125
@@ -91,6 +91,13 @@ pub fn Round.open(wall: Wall, builds: Builds, setter: Player) -> Opening {
 
   claim if not Round(wall, builds, setter).has_no_hold_to_set() { result.round.wall == wall }
   claim if builds.rival_stamina is none or builds.of(:computer).stamina >= 4 {
+    result.round.wall == wall
+  }
+
+  // The one hold that has changed is named, and none is named if none has.
+  claim if result.new_jug is some(spot) {
+    differs_by_a_jug(wall, result.round.wall, spot)
+  } else {
     result.round.wall == wall
   }
 

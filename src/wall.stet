@@ -81,10 +81,23 @@ pub spec fn first_easy_opener(holds: [Hold]) -> Hold? {
   holds.first_where(hold => hold.spot.row == 7 and 3 <= hold.spot.column <= 7)
 }
 
+// The walls differ by just the hold at this spot, which has become a jug.
+pub spec fn differs_by_a_jug(usual: Wall, changed: Wall, spot: Spot) -> Bool {
+  changed.chips == usual.chips
+    and changed.holds.size == usual.holds.size
+    and any i, hold in usual.holds {
+      hold.spot == spot
+        and hold.grip != :jug
+        and changed.holds[i] == Hold { spot, grip: :jug }
+        and every j, other in usual.holds { j == i or changed.holds[j] == other }
+    }
+}
+
 // Makes the first easy opener a jug, which any build can climb with 1 stamina. Returns where it is.
 pub fn Wall.make_opener_a_jug(edit self) -> Spot {
   proved require has_easy_opener(@holds)
   claim first_easy_opener(@holds) is some(opener) and opener.grip == :jug
+  claim self == old self or differs_by_a_jug(old self, self, result)
 
   index = @holds.find_where(hold => hold.spot.row == 7 and is_easy_opener(hold.spot))
     else panic("every wall has an easy opener")
