@@ -1,7 +1,7 @@
 # Notes
 
 ## Open questions
-None.
+- Should the line about a jug be on the screen at the player's turn? It follows the wall's heading, and the turn then fills all 24 lines, so a terminal of that size has to be scrolled back to see it. There's no room for it below the wall, unless it shares the question's line.
 
 ## Rules that must always hold
 1. A challenge counts only if its setter can climb it.
