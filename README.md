@@ -161,7 +161,8 @@ sequence. It's proved that this check only ever refuses a move for lack of stami
   random, each build has to win from 40% to 60% of its walls.
 - That stride never decides who gets up, and that each other length can. The model climbs 200 routes
   on real walls, with and without each limit.
-- Roughly how often a first hold beats a tired rival, on 120 walls. The figures above are from 7,200.
+- Roughly how often a first hold beats a tired rival, on 120 walls. The percentages that this page
+  gives for that were measured on 7,200.
 - The rest of what's on a wall, which hold becomes a jug, the words and the place of the line that
   says so, and that a seed repeats.
 - The prompts, the command line and the exit codes. Each word that `help` offers is tried at each
