@@ -65,9 +65,12 @@ Against a tired rival, you can often win a wall before they've had a turn to set
 first hold, but can't add to it. You have such a hold on about 76% of walls when they have 1 stamina,
 29% with 4, and 3% with 7.
 
-A rival with less than 4 may be too tired for every first hold on a wall. Then one hold just above
-the start becomes a jug, so that whoever opens the wall has a hold to set. The line after the wall's
-heading names that hold, and the rest of the wall is the seed's usual one.
+A rival with less than 4 may be too tired for every first hold on a wall. Then the leftmost hold
+from d7 to h7 becomes a jug, which anyone can climb with 1 stamina, so that whoever opens the wall
+has a hold to set. The rest of the wall is the seed's usual one. The line right after the wall's
+heading says so, as in "e7 has become a jug, so that this wall has a first hold." It's printed once,
+whoever opens the wall, and neither `wall` nor `undo` repeats it. Your turn then fills 24 lines, so
+a 24-line terminal has to be scrolled back to see it.
 
 ## The rules
 - You and your rival take turns to add a hold to the route. It has to be higher than the last, and
