@@ -1,5 +1,6 @@
 // These tests run the real main on a simulated machine.
 import server/scenarios { run_command }
+import /test/pairs { builds_for }
 import ./fixtures { at }
 import ./referee { Duel }
 import ./wall { Spot, column_letter, generate }
@@ -1167,8 +1168,7 @@ fn turn_screens(output: Str) -> List<List<Text>> {
 test "every turn fits in 80 by 24, and names the rival's last hold" with scenarios {
   set_time_limit(120s)
   seed = each(0..12)
-  yours = Build.all[seed % 4]
-  rivals = Build.all.filter(build => build != yours)[seed / 4]
+  (yours, rivals) = builds_for(seed)
   arguments = arguments_for(seed, Level.all[seed % 3], if seed % 2 == 0 { none } else { seed })
   with_program(() => {
     // The player takes one hold back, and asks for the wall after each answer.

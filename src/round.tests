@@ -1,3 +1,4 @@
+import /test/pairs { builds_for }
 import ./fixtures { at, hold, wall_of }
 import ./wall { generate }
 
@@ -138,8 +139,7 @@ test "a first hold beats a tired rival about as often as README.md says" {
   (stamina, percent) = each((1, 76), (4, 29), (7, 3))
   var winnable = 0
   for seed in 0..120 {
-    human = Build.all[seed % 4]
-    computer = Build.all.filter(build => build != human)[seed / 4 % 3]
+    (human, computer) = builds_for(seed)
     pair = Builds { human, computer, rival_stamina: stamina }
     round = Round.open(generate(seed, 1), pair, :human).round
     if round.options().any(option => round.preview(option.hold().spot).is_win) { winnable += 1 }

@@ -4,14 +4,14 @@ import random
 import /src/body { Build }
 import /src/round { Builds, Refusal, Round }
 import /src/wall
+import ./pairs { builds_for }
 
 // Each build climbs half of these, so chance moves its share by about 2 points.
 const wall_count = 1200
 
 // Both climbers take a win if they have one, and otherwise choose at random.
 fn winning_build(seed: Size) -> Build {
-  human = Build.all[seed % 4]
-  computer = Build.all.filter(build => build != human)[seed / 4 % 3]
+  (human, computer) = builds_for(seed)
   var round = Round.open(wall.generate(seed, 1), Builds { human, computer }, :human).round
   var rng = random.stream(seed, 0)
   loop {
