@@ -1,9 +1,9 @@
 // These tests run the real main on a simulated machine.
 import server/scenarios { run_command }
 import /test/pairs { builds_for }
-import ./fixtures { at }
 import ./referee { Duel }
-import ./wall { Spot, column_letter, generate }
+import ./scenes/drawing { Drawing }
+import ./wall { Spot, generate }
 
 fn with_program(scene: fn()) { scenarios.run(main, autostart: false, scene) }
 
@@ -106,7 +106,7 @@ test "before the first wall, wall says that there's none yet" with scenarios {
       Choose your rival's build: springy, strong, bendy. Or press Enter for bendy.
       You're tall, and your rival is strong. The first to 3 walls wins.
       """)
-    expect marked_holds(output) == ["b9", "c9", "f9", "d8", "j8", "c7", "d7", "e7"]
+    expect Drawing(output).marked == ["b9", "c9", "f9", "d8", "j8", "c7", "d7", "e7"]
   })
 }
 
@@ -160,7 +160,7 @@ fn reply_to(word: Str, so_far: Str) -> Text {
         .map(block => "\n{block.lines().first_items(22).join("\n")}\n{below_key}")
       else "There's no wall yet.\n"
     "try" if so_far.ends_with(hold_question) => {
-      example = marked_holds(reply_to("wall", so_far))
+      example = Drawing(reply_to("wall", so_far)).marked
           .min_by(name => (name.size, name[1..], name[..1]))
         else panic("the player has a hold to set")
       "Type a hold's name, such as {example}. Or: try, undo, review, wall, builds, help, quit.\n"
@@ -305,18 +305,12 @@ test "a hold that the player can't climb doesn't count" with scenarios {
   })
 }
 
-// The holds that are named beside the rows of the output's pictures.
-fn marked_holds(output: Str) -> List<Text> {
-  labels = output.lines().filter_map(line => line.split('|').get(2)).join("")
-  labels.words().filter_map(word => word.strip_suffix(":")).map(name => "{name}")
-}
-
 test "a first hold that the rival can't climb isn't marked, and doesn't count" with scenarios {
   with_program(() => {
     output = transcript("--seed 1", "tall\nstrong\nf10\nb9\n")
     [picture, refusal, turn, ..] =
       output.split_text("Which hold do you set?\n").list() else panic("it didn't ask again")
-    expect marked_holds(picture) == ["b9", "c9", "f9", "d8", "j8", "c7", "d7", "e7"]
+    expect Drawing(picture).marked == ["b9", "c9", "f9", "d8", "j8", "c7", "d7", "e7"]
     expect refusal == """
       Your rival (strong) tries f10:
         [10] start
@@ -568,7 +562,7 @@ test "a try that doesn't count is answered as setting it would be, and is free" 
     ("--seed 1", "tall\nstrong\n", ""),
   )
   with_program(() => {
-    marked = marked_holds(transcript(arguments, builds))
+    marked = Drawing(transcript(arguments, builds)).marked
     answers = [name, "try {name}", "try {marked[0]}", "try {marked[1]}", "try {name}"]
     [set, tried, first, second, with_none_left] =
       replies(arguments, builds, answers) else panic("each has a reply")
@@ -664,14 +658,6 @@ test "review says so if the rival won a wall with its first hold" with scenarios
   })
 }
 
-// The holds that the output's picture shows on the route, from the bottom up.
-fn route_holds(output: Str) -> List<Text> {
-  rows = output.lines().filter(line => line.contains("|")).reversed()
-  rows.filter_map(
-    line => line.find('[').map(index => "{column_letter((index - 5) / 3)}{line[..3].trim()}")
-  )
-}
-
 test "undo takes back the player's hold and the reply, but gives back no try" with scenarios {
   with_program(() => {
     answers = [
@@ -686,8 +672,8 @@ test "undo takes back the player's hold and the reply, but gives back no try" wi
 
     (_, some(picture)) = start.cut_text("======== Wall 1 ========\n") else panic("no wall 1")
     expect taken_back == "You take back b9.\n{picture}"
-    expect route_holds(taken_back) == ["f6"]
-    expect marked_holds(taken_back) == ["b9", "c9", "f9", "d8", "j8", "c7", "d7", "e7"]
+    expect Drawing(taken_back).route() == ["f6"]
+    expect Drawing(taken_back).marked == ["b9", "c9", "f9", "d8", "j8", "c7", "d7", "e7"]
     expect ends_try(last_try, would_not_win, 0)
   })
 }
@@ -711,7 +697,7 @@ test "undo reopens a wall that was lost" with scenarios {
     [_, taken_back, too_soon, won, next_wall, review] =
       replies("--seed 7", "tall\nspringy\ng9\ne14\n", answers) else panic("each has a reply")
     expect taken_back.starts_with("You take back e14.\n") and taken_back.ends_with(hold_question)
-    expect route_holds(taken_back) == ["f6", "g9", "g13"]
+    expect Drawing(taken_back).route() == ["f6", "g9", "g13"]
     expect too_soon == "No wall has finished yet.\n{question_after("g13")}"
     expect won.ends_with("You take the wall!\nScore: you 1, rival 0.\nPress Enter for wall 2.\n")
     expect next_wall.contains("======== Wall 2 ========\n\nYour rival (springy) sets e8 ")
@@ -725,7 +711,7 @@ test "undo reopens a wall that was won" with scenarios {
       "k15", "undo", "k15",
     ]) else panic("each has a reply")
     expect won.contains("\nScore: you 1, rival 0.\n") and won_again == won
-    expect route_holds(taken_back) == ["f6", "e10", "i11"]
+    expect Drawing(taken_back).route() == ["f6", "e10", "i11"]
   })
 }
 
@@ -758,7 +744,7 @@ test "undo never reaches back to an earlier wall, and isn't used up by asking" w
     expect after_wall == "There's nothing to take back.\nPress Enter for wall 3.\n"
     expect on_turn == "There's nothing to take back.\n{hold_question}"
 
-    name = marked_holds(third_wall)[0]
+    name = Drawing(third_wall).marked[0]
     output = transcript(
       "--seed 11377 --level hard",
       "bendy\ntall\nj7\nh13\n\nundo\n\nundo\n{name}\nundo\n",
@@ -773,7 +759,7 @@ test "undo leaves a rival's opening hold alone" with scenarios {
       "undo", "b9", "undo",
     ]) else panic("each has a reply")
     expect too_soon == "There's nothing to take back.\n{question_after("e8")}"
-    expect route_holds(taken_back) == ["f6", "e8"]
+    expect Drawing(taken_back).route() == ["f6", "e8"]
   })
 }
 
@@ -798,7 +784,7 @@ fn played_duel(arguments: Str, builds: Str, seed: Int) -> (List<PlayedTurn>, Tex
   output = transcript(arguments, "{builds}{blind_answers(seed).join("\n")}\n")
   var turns = List<PlayedTurn>(), answers = "{builds}", marked = List<Text>()
   for block in output.split_text("\n\n") {
-    if block.starts_with(" 20 |") { marked = marked_holds(block) }
+    if block.starts_with(" 20 |") { marked = Drawing(block).marked }
     if block.contains("\nScore: ") { answers.add("\n") }
     if block.starts_with("You (") and block.words().list() is [_, _, "set", chosen, ..] {
       turns.push(PlayedTurn { opening: answers, marked, chosen })
@@ -989,21 +975,13 @@ test "every stamina from 1 to 20 is accepted, and --help says so" with scenarios
   })
 }
 
-// What the output's first picture shows at this spot.
-fn drawn_at(output: Str, name: Str) -> Text {
-  spot = at(name)
-  row = output.lines().first_where(line => line.starts_with("{"{spot.row}".pad_start(3)} |"))
-    else panic("it drew no wall")
-  "{row[5 + 3 * spot.column..8 + 3 * spot.column]}"
-}
-
 test "a wall with no first hold for a very tired rival gets a jug" with scenarios {
   with_program(() => {
     usual = transcript("--seed 66", "strong\ntall\n")
     tired = transcript("--seed 66 --rival-stamina 1", "strong\ntall\n")
     expect tired.contains(hold_question) and not tired.contains("Score: ")
-    expect drawn_at(usual, "e7") == "(=)" and drawn_at(tired, "e7") == "(U)"
-    expect marked_holds(tired) == ["e7"]
+    expect Drawing(usual).at("e7") == "(=)" and Drawing(tired).at("e7") == "(U)"
+    expect Drawing(tired).marked == ["e7"]
   })
 }
 
@@ -1019,11 +997,11 @@ test "the player is told once of a hold that has become a jug" with scenarios {
     expect start.contains("\n======== Wall 1 ========\n{jug_note}")
     expect [start, set, wall, taken_back].join("").count("become a jug") == 1
     expect set.contains("\nYour rival (tall) sets a9 ")
-    expect drawn_at(taken_back, "e7") == "(U)" and marked_holds(taken_back) == ["e7"]
+    expect Drawing(taken_back).at("e7") == "(U)" and Drawing(taken_back).marked == ["e7"]
     expect taken_back.ends_with("\n{hold_question}")
 
     usual = transcript("--seed 66 --level hard", "strong\ntall\n")
-    expect drawn_at(usual, "e7") == "(=)" and not usual.contains("become a jug")
+    expect Drawing(usual).at("e7") == "(=)" and not usual.contains("become a jug")
   })
 }
 
@@ -1040,17 +1018,17 @@ test "the player is told of the jug when their rival opens the wall" with scenar
 test "a wall stays as it is if the tired rival has one first hold" with scenarios {
   with_program(() => {
     output = transcript("--seed 34 --rival-stamina 1", "bendy\ntall\n")
-    expect drawn_at(output, "f7") == " O " and not output.contains("become a jug")
-    expect marked_holds(output) == ["j8"] and output.contains("|  j8: 8 left\n")
+    expect Drawing(output).at("f7") == " O " and not output.contains("become a jug")
+    expect Drawing(output).marked == ["j8"] and output.contains("|  j8: 8 left\n")
   })
 }
 
-// The spots where the output's first picture isn't this seed's usual first wall.
-fn changed_spots(output: Str, seed: Int) -> List<Text> {
+// The spots where the drawing isn't this seed's usual first wall.
+fn changed_spots(drawing: Drawing, seed: Int) -> List<Text> {
   usual = generate(seed, 1)
   spots = List.filled_by(11 * 20, index => Spot { column: index % 11, row: 1 + index / 11 })
   spots
-    .filter(spot => drawn_at(output, spot.name())[1..2] != referee.symbol_at(usual, spot))
+    .filter(spot => drawing.at(spot.name())[1..2] != referee.symbol_at(usual, spot))
     .map(spot => spot.name())
 }
 
@@ -1064,8 +1042,9 @@ test "a wall differs from its seed's usual one by just the hold that's named" wi
       named = output.lines().filter_map(
         line => line.strip_suffix(" has become a jug, so that this wall has a first hold.")
       )
-      expect changed_spots(output, seed) == named.map(name => "{name}")
-      expect named.size <= 1 and named.all(name => drawn_at(output, name) == "(U)")
+      drawing = Drawing(output)
+      expect changed_spots(drawing, seed) == named.map(name => "{name}")
+      expect named.size <= 1 and named.all(name => drawing.at(name) == "(U)")
       named_count += named.size
     }
 
@@ -1182,7 +1161,7 @@ test "every turn fits in 80 by 24, and names the rival's last hold" with scenari
     for screen in screens {
       expect screen.size + 1 <= 24  // The answer takes a line too.
       expect screen.all(line => line.char_count() <= 80)
-      if route_holds(screen.join("\n"))[1..].last() is some(rivals_hold) {
+      if Drawing(screen.join("\n")).route()[1..].last() is some(rivals_hold) {
         expect screen.any(line => line.contains("Your rival set {rivals_hold}."))
       }
     }
