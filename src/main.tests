@@ -1,18 +1,17 @@
 // These tests run the real main on a simulated machine.
 import server/scenarios { run_command }
 import /test/pairs { builds_for }
-import ./referee { Duel }
 import ./scenes/drawing { Drawing }
-import ./wall { Spot, generate }
-
-fn with_program(scene: fn()) { scenarios.run(main, autostart: false, scene) }
-
-// Returns what the program prints when it's given these lines.
-fn transcript(arguments: Str, input: Str) -> Text {
-  result = run_command(arguments, input: input)
-  expect result.exit_code == 0 and result.stderr == ""
-  result.stdout
+import ./scenes/players { blind_answers, played_duel }
+import ./scenes/samples {
+  ends_try, hold_question, last_wall_review, lengths_note, question_after, sample_review,
+  stride_note, would_not_win, would_win,
 }
+import ./scenes/terminal { Setup, is_question, replies, transcript }
+import ./wall { Spot, generate }
+import ./referee
+
+pub fn with_program(scene: fn()) { scenarios.run(main, autostart: false, scene) }
 
 test "the seed chooses the wall" with scenarios {
   with_program(() => {
@@ -404,117 +403,10 @@ test "a hard rival stumps the player, rather than leave them no hold to set" wit
   })
 }
 
-// A player who names every spot above the start, in a new order each time, until the duel is over.
-// They press Enter after every other name.
-fn blind_answers(seed: Int) -> List<Text> {
-  var rng = random.new(seed), names = List<Text>(), answers = List<Text>()
-  for row in 7..=20 {
-    for column in 0..11 { names.push(Spot { column, row }.name()) }
-  }
-
-  // There are five walls at most, and each has room for seven of the player's holds.
-  for _ in 0..5 * 8 {
-    rng.shuffle(edit names)
-    for pair in names.chunks(2) {
-      answers.extend(pair)
-      answers.push("")
-    }
-  }
-
-  answers
-}
-
-fn arguments_for(seed: Int, level: Level, rival_stamina: Stamina?) -> Text {
-  option = rival_stamina.map(stamina => " --rival-stamina {stamina}") else ""
-  "--seed {seed} --level {level.name}{option}"
-}
-
-// Plays a whole duel before the referee, and returns what was printed.
-fn refereed(
-  seed: Int,
-  level: Level,
-  yours: Build,
-  rivals: Build,
-  opening: [Text] = [],
-  rival_stamina: Stamina? = none,
-) -> Text {
-  answers = opening + blind_answers(seed)
-  output = transcript(
-    arguments_for(seed, level, rival_stamina),
-    "{yours.name}\n{rivals.name}\n{answers.join("\n")}\n",
-  )
-  referee.check_duel(Duel { seed, level, yours, rivals, answers, rival_stamina }, output)
-  output
-}
-
-test "a referee agrees with every line of a duel, for each pair of builds" with scenarios {
-  set_time_limit(120s)
-  with_program(() => {
-    var printed = ""
-    for yours in Build.all {
-      for index, rivals in Build.all.filter(build => build != yours) {
-        printed.add(refereed(3 * Int(yours) + index, Level.all[index], yours, rivals))
-      }
-    }
-
-    // Between them, these duels have to end in every way, or the referee would miss a wrong one.
-    endings = [
-      "You can't match",
-      "Your rival can't match",
-      "You topped out",
-      "Your rival topped out",
-      "You can't climb to any",
-      "Your rival can't climb to any",
-      "You win the duel",
-      "Your rival wins the duel",
-      "too tired",
-      "is out of reach",
-      "so it doesn't count",
-    ]
-
-    expect endings.filter(ending => not printed.contains(ending)) == []
-  })
-}
-
-test "the referee agrees with a duel whose first hold is refused" with scenarios {
-  with_program(() => {
-    expect refereed(1, :hard, :tall, :strong, ["f10"]).contains("that you can both climb")
-  })
-}
-
-const hold_question = "Which hold do you set?\n"
-
-fn question_after(rivals_hold: Str) -> Text { "Your rival set {rivals_hold}. {hold_question}" }
-
-fn is_question(line: Str) -> Bool {
-  line.starts_with("Choose ") or line.starts_with("Press Enter ") or line.ends_with(" set?")
-}
-
-// Gives the opening's answers and then these, and returns what each of these prints, up to and
-// including the next question.
-fn replies(arguments: Str, opening: Str, answers: [Str]) -> List<Text> {
-  output = transcript(arguments, "{opening}{answers.join("\n")}\n")
-  var found = List<Text>(), reply = ""
-  for line in output.lines() {
-    reply.add("{line}\n")
-    if is_question(line) { found.push(replace(edit reply, "")) }
-  }
-
-  expect found.size == 1 + opening.lines().size + answers.size
-  copy found.last_items(answers.size)
-}
-
 // A reply without the moves of its attempts.
 fn outline(reply: Str) -> List<Text> {
   reply.lines().filter(line => not line.starts_with("  [")).map(line => "{line}")
 }
-
-fn ends_try(reply: Str, verdict: Str, tries_left: Int, question: Str = hold_question) -> Bool {
-  reply.ends_with("\n{verdict}\nTries left on this wall: {tries_left}.\n{question}")
-}
-
-const would_win = "That would win the wall."
-const would_not_win = "That wouldn't win at once."
 
 test "try shows both attempts, twice on each wall" with scenarios {
   with_program(() => {
@@ -601,19 +493,6 @@ test "a hold can only be tried on the player's turn" with scenarios {
   })
 }
 
-// This is the review of README.md's sample.
-const sample_review = """
-  Wall 1, turn 1, from f6: you set g9.
-    Wins: none
-    Safe for now: g7, i7, g8, g9, i9, e10, h10
-    Loses: e7 (to e12), c8 (to b12), j9 (to g13)
-  Wall 1, turn 2, from g13: you set e14.
-    Wins: g18
-    Safe for now: none
-    Loses: e14 (to i15), g15 (to e17), g16 (to g18), i16 (to g18), h17 (to g18)
-
-  """
-
 test "review goes through the last finished wall, until another finishes" with scenarios {
   with_program(() => {
     [between, typo, _, on_next_wall] = replies("--seed 7", "tall\nspringy\ng9\ne14\n", [
@@ -624,14 +503,6 @@ test "review goes through the last finished wall, until another finishes" with s
     expect on_next_wall == "{sample_review}{hold_question}"
   })
 }
-
-const last_wall_review = """
-  Wall 3, turn 1, from f6: you set j9.
-    Wins: none
-    Safe for now: c7, d7, e7, h8, i8, d9, f10, h10
-    Loses: j9 (to i13)
-
-  """
 
 test "review works on the duel's last wall" with scenarios {
   with_program(() => {
@@ -775,91 +646,6 @@ test "after an undo, a try is still free on the same route, and only there" with
       == "You have no tries left on this wall.\n{question_after("g8")}"
   })
 }
-
-// A turn of the player's: the answers that led to it, the holds that were marked, and the one set.
-data PlayedTurn { opening: Text, marked: List<Text>, chosen: Text }
-
-// Plays a whole duel with marked holds, and returns the player's turns and all of their answers.
-fn played_duel(arguments: Str, builds: Str, seed: Int) -> (List<PlayedTurn>, Text) {
-  output = transcript(arguments, "{builds}{blind_answers(seed).join("\n")}\n")
-  var turns = List<PlayedTurn>(), answers = "{builds}", marked = List<Text>()
-  for block in output.split_text("\n\n") {
-    if block.starts_with(" 20 |") { marked = Drawing(block).marked }
-    if block.contains("\nScore: ") { answers.add("\n") }
-    if block.starts_with("You (") and block.words().list() is [_, _, "set", chosen, ..] {
-      turns.push(PlayedTurn { opening: answers, marked, chosen })
-      answers.add("{chosen}\n")
-    }
-  }
-
-  (turns, answers)
-}
-
-test "looking and taking back leave no trace, at any turn of a duel" with scenarios {
-  set_time_limit(120s)
-  (seed, level) = each((2, "easy"), (5, "normal"), (4, "hard"))
-  arguments = "--seed {seed} --level {level}"
-  with_program(() => {
-    (turns, answers) = played_duel(arguments, "tall\nspringy\n", seed)
-    plain = transcript(arguments, answers)
-    expect plain.contains("Press Enter to leave.") and turns.size >= 4
-
-    for index, turn in turns {
-      other = turn.marked.first_where(name => name != turn.chosen) else turn.chosen
-      review = if index == turns.size / 2 { "review\n" } else { "" }
-      detour = "try {other}\n{other}\ntry {turn.chosen}\n{review}undo\n"
-      output = transcript(arguments, "{turn.opening}{detour}{answers[turn.opening.size..]}")
-
-      // From the undo on, it's the plain duel from that turn's picture on.
-      so_far = transcript(arguments, turn.opening)
-      picture = so_far.split_text("\n\n 20 |").last() else panic("it drew no wall")
-      (_, some(rest)) = output.cut_text("You take back {other}.\n") else panic("it's still on")
-      expect rest == "\n 20 |{plain[so_far.size - picture.size..]}"
-    }
-  })
-}
-
-// Plays a duel with tries and reviews before the referee, and returns what was printed.
-fn refereed_with_looks(
-  seed: Int,
-  level: Level,
-  yours: Build,
-  rivals: Build,
-  rival_stamina: Stamina? = none,
-) -> Text {
-  arguments = arguments_for(seed, level, rival_stamina)
-  builds = "{yours.name}\n{rivals.name}\n"
-  (_, plain) = played_duel(arguments, builds, seed)
-  var answers = List<Text>()
-  for wall in plain.trim_prefix(builds).trim_end().split_text("\n\n") {
-    // The player saves their tries for the last turn, and then tries the wall's top half too.
-    answers.extend(wall.lines().map(name => "{name}"))
-    last = answers.pop() else panic("they set a hold on each wall")
-    answers.push("try {last}")
-    for row in 11..=20 {
-      for column in 0..11 { answers.push("try {Spot { column, row }.name()}") }
-    }
-
-    answers.extend(["try {last}", "{last}", "review", ""])
-  }
-
-  output = transcript(arguments, "{builds}{answers.join("\n")}\n")
-  referee.check_duel(Duel { seed, level, yours, rivals, answers, rival_stamina }, output)
-  output
-}
-
-test "the referee agrees with each try and review of a duel" with scenarios {
-  set_time_limit(120s)
-  with_program(() => {
-    printed = refereed_with_looks(6, :normal, :strong, :bendy)
-      + refereed_with_looks(1, :hard, :tall, :strong)
-    outcomes = [would_win, would_not_win, "no tries left", " (to "]
-    expect outcomes.filter(outcome => not printed.contains(outcome)) == []
-  })
-}
-
-const lengths_note = "Lengths are in cm. The last four columns are what a move costs in stamina.\n"
-const stride_note = "Both feet may share a chip or a hold, so stride never decides who gets up.\n"
 
 // The first line of each attempt whose heading begins this way.
 fn starts_of(heading: Str, output: Str) -> List<Text> {
@@ -1052,52 +838,6 @@ test "a wall differs from its seed's usual one by just the hold that's named" wi
   })
 }
 
-test "the referee agrees with duels against tired and tireless rivals" with scenarios {
-  set_time_limit(120s)
-  (seed, level, yours, rivals, stamina) = each(
-    (34, Level.normal, Build.bendy, Build.tall, 1),
-    (29, Level.hard, Build.strong, Build.tall, 1),  // Wall 2 gets a jug.
-    (2, Level.hard, Build.tall, Build.bendy, 3),
-    (5, Level.easy, Build.springy, Build.strong, 6),
-    (3, Level.hard, Build.strong, Build.springy, 20),
-  )
-  with_program(() => {
-    printed = refereed(seed, level, yours, rivals, rival_stamina: stamina)
-    if stamina < 10 {
-      expect printed.contains(" in all, and your rival has {stamina}.\n")
-    }
-  })
-}
-
-test "the referee agrees with each try and review against a tired rival" with scenarios {
-  set_time_limit(120s)
-  with_program(() => {
-    printed = refereed_with_looks(7, :hard, :tall, :springy, rival_stamina: 6)
-    outcomes = [would_win, would_not_win, "your rival has 6.\n{would_win}"]
-    expect outcomes.filter(outcome => not printed.contains(outcome)) == []
-  })
-}
-
-test "giving the rival their build's own stamina changes only two lines" with scenarios {
-  set_time_limit(120s)
-  (seed, level, yours, rivals) = each(
-    (0, Level.easy, Build.strong, Build.tall),
-    (1, Level.hard, Build.bendy, Build.springy),
-    (2, Level.normal, Build.tall, Build.strong),
-    (3, Level.hard, Build.springy, Build.bendy),
-  )
-  stamina = rivals.stamina
-  answers = "{yours.name}\n{rivals.name}\n{blind_answers(seed).join("\n")}\n"
-  with_program(() => {
-    usual = transcript(arguments_for(seed, level, none), answers)
-    expect usual.contains("Press Enter to leave.")
-    expect transcript(arguments_for(seed, level, stamina), answers)
-      == usual
-        .replace(stride_note, "{stride_note}In this duel, your rival has {stamina} stamina.\n")
-        .replace("and a {rivals.name} climber has", "and your rival has")
-  })
-}
-
 const key = "  U jug   O sloper   = crimp   . foot chip   [ ] on the route"
 const turn_key = "{key}   ( ) you can set"
 
@@ -1144,30 +884,6 @@ fn turn_screens(output: Str) -> List<List<Text>> {
   screens
 }
 
-test "every turn fits in 80 by 24, and names the rival's last hold" with scenarios {
-  set_time_limit(120s)
-  seed = each(0..12)
-  (yours, rivals) = builds_for(seed)
-  arguments = arguments_for(seed, Level.all[seed % 3], if seed % 2 == 0 { none } else { seed })
-  with_program(() => {
-    // The player takes one hold back, and asks for the wall after each answer.
-    (turns, plain) = played_duel(arguments, "{yours.name}\n{rivals.name}\n", seed)
-    turn = turns[seed % turns.size]
-    answers = "{turn.opening}{turn.chosen}\nundo\n{plain[turn.opening.size..]}"
-    screens = turn_screens(transcript(arguments, answers.replace("\n", "\nwall\n")))
-
-    // The undo brings one more turn, and so does the hold that it takes back, if the wall goes on.
-    expect screens.size == 2 * (turns.size + 1) or screens.size == 2 * (turns.size + 2)
-    for screen in screens {
-      expect screen.size + 1 <= 24  // The answer takes a line too.
-      expect screen.all(line => line.char_count() <= 80)
-      if Drawing(screen.join("\n")).route()[1..].last() is some(rivals_hold) {
-        expect screen.any(line => line.contains("Your rival set {rivals_hold}."))
-      }
-    }
-  })
-}
-
 test "a bendy climber reaches a hold that's 183 cm from their foot" with scenarios {
   with_program(() => {
     [start, set] = replies("--seed 13", "bendy\n", ["tall", "i10"]) else panic("each has a reply")
@@ -1185,5 +901,77 @@ test "the table doesn't sell bendy by its stride, and says why" with scenarios {
     ) == 2
     expect output.count("{lengths_note}{stride_note}In this duel, your rival has 7 stamina.\n") == 2
     expect readme.contains(stride_note)
+  })
+}
+
+test "looking and taking back leave no trace, at any turn of a duel" with scenarios {
+  set_time_limit(120s)
+  (seed, level) = each((2, Level.easy), (5, Level.normal), (4, Level.hard))
+  setup = Setup { seed, yours: :tall, rivals: :springy, level }
+  with_program(() => {
+    (turns, answers) = played_duel(setup)
+    plain = setup.transcript(answers)
+    expect plain.contains("Press Enter to leave.") and turns.size >= 4
+
+    for index, turn in turns {
+      other = turn.marked.first_where(name => name != turn.chosen) else turn.chosen
+      var detour: List<Text> = ["try {other}", other, "try {turn.chosen}"]
+      if index == turns.size / 2 { detour.push("review") }
+      detour.push("undo")
+      earlier = answers[..turn.answer_count]
+      output = setup.transcript(earlier + detour + answers[turn.answer_count..])
+
+      // From the undo on, it's the plain duel from that turn's picture on.
+      so_far = setup.transcript(earlier)
+      picture = so_far.split_text("\n\n 20 |").last() else panic("it drew no wall")
+      (_, some(rest)) = output.cut_text("You take back {other}.\n") else panic("it's still on")
+      expect rest == "\n 20 |{plain[so_far.size - picture.size..]}"
+    }
+  })
+}
+
+test "giving the rival their build's own stamina changes only two lines" with scenarios {
+  set_time_limit(120s)
+  setup = each(
+    Setup { seed: 0, yours: :strong, rivals: :tall, level: :easy },
+    Setup { seed: 1, yours: :bendy, rivals: :springy, level: :hard },
+    Setup { seed: 2, yours: :tall, rivals: :strong },
+    Setup { seed: 3, yours: :springy, rivals: :bendy, level: :hard },
+  )
+  stamina = setup.rivals.stamina
+  answers = blind_answers(setup.seed)
+  with_program(() => {
+    usual = setup.transcript(answers)
+    expect usual.contains("Press Enter to leave.")
+    expect Setup { ..setup, rival_stamina: stamina }.transcript(answers)
+      == usual
+        .replace(stride_note, "{stride_note}In this duel, your rival has {stamina} stamina.\n")
+        .replace("and a {setup.rivals.name} climber has", "and your rival has")
+  })
+}
+
+test "every turn fits in 80 by 24, and names the rival's last hold" with scenarios {
+  set_time_limit(120s)
+  seed = each(0..12)
+  (yours, rivals) = builds_for(seed)
+  rival_stamina: Stamina? = if seed % 2 == 0 { none } else { seed }
+  setup = Setup { seed, yours, rivals, level: Level.all[seed % 3], rival_stamina }
+  with_program(() => {
+    // The player takes one hold back, and asks for the wall after each answer.
+    (turns, plain) = played_duel(setup)
+    turn = turns[seed % turns.size]
+    answers = plain[..turn.answer_count] + [turn.chosen, "undo"] + plain[turn.answer_count..]
+    input = setup.input(answers).replace("\n", "\nwall\n")
+    screens = turn_screens(transcript(setup.arguments(), input))
+
+    // The undo brings one more turn, and so does the hold that it takes back, if the wall goes on.
+    expect screens.size == 2 * (turns.size + 1) or screens.size == 2 * (turns.size + 2)
+    for screen in screens {
+      expect screen.size + 1 <= 24  // The answer takes a line too.
+      expect screen.all(line => line.char_count() <= 80)
+      if Drawing(screen.join("\n")).route()[1..].last() is some(rivals_hold) {
+        expect screen.any(line => line.contains("Your rival set {rivals_hold}."))
+      }
+    }
   })
 }

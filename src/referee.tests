@@ -1,26 +1,17 @@
 // Follows a duel from its answers and its printed text, and accounts for each line. It keeps its
 // own turns, route and score, and uses none of the game's code for them.
-import ./body { Build, Climber, Stamina }
-import ./computer { Level }
+import ./body { Climber }
 import ./fixtures { at }
 import ./model { whole_cm }
 import ./replay
 import ./route { Route }
+import ./scenes/terminal { Setup }
 import ./search { attempt }
 import ./wall { Hold, Spot, Wall, generate }
 
-// What the player chose, and what they typed from the first wall on.
-pub data Duel {
-  seed: Int,
-  level: Level,
-  yours: Build,
-  rivals: Build,
-  answers: List<Text>,
-  rival_stamina: Stamina? = none,
-}
-
 type Referee {
-  duel: Duel,
+  setup: Setup,
+  answers: List<Text>,
   lines: List<Text>,
   next_line: Size = 0,
   next_answer: Size = 0,
@@ -30,10 +21,11 @@ type Referee {
 
 data YourTurn { route: Route, chosen: Hold }
 
-pub fn check_duel(duel: Duel, transcript: Str) {
+// The answers are what the player typed from the first wall on.
+pub fn check_duel(setup: Setup, answers: [Text], transcript: Str) {
   (_, some(played)) =
     transcript.cut_text("The first to 3 walls wins.\n") else panic("no duel began")
-  var referee = Referee { duel, lines: played.lines().map(line => "{line}") }
+  var referee = Referee { setup, answers, lines: played.lines().map(line => "{line}") }
   var won = 0, lost = 0, do_you_start = true
   while won < 3 and lost < 3 {
     number = won + lost + 1
@@ -44,7 +36,7 @@ pub fn check_duel(duel: Duel, transcript: Str) {
     referee.check_lines(["", "======== Wall {number} ========"])
 
     wall = referee.wall(number)
-    usual = generate(duel.seed, number)
+    usual = generate(setup.seed, number)
     for hold in wall.holds.filter(hold => not usual.holds.has(hold)) {
       referee.check_lines([
         "{hold.spot.name()} has become a jug, so that this wall has a first hold.",
@@ -68,7 +60,7 @@ pub fn check_duel(duel: Duel, transcript: Str) {
 
 // If there's no first hold for both climbers, the leftmost from d7 to h7 becomes a jug.
 fn Referee.wall(self, number: Int) -> Wall {
-  var wall = generate(@duel.seed, number)
+  var wall = generate(@setup.seed, number)
   if not @options(is_you: true, wall, Route(wall)).is_empty() { return wall }
 
   openers = ["d7", "e7", "f7", "g7", "h7"].map(name => at(name))
@@ -263,7 +255,7 @@ fn Referee.rivals_hold(edit self, wall: Wall, route: Route, choices: [Hold]) -> 
 
   // Its choice is at least as good as each of the options that it weighed.
   leads = choices.map(hold => @rivals_lead(wall, route, hold))
-  weighed = match @duel.level {
+  weighed = match @setup.level {
     :easy => 1
     :normal => min(2, choices.size)
     :hard => choices.size
@@ -278,7 +270,7 @@ fn Referee.rivals_hold(edit self, wall: Wall, route: Route, choices: [Hold]) -> 
 fn Referee.rivals_lead(self, wall: Wall, route: Route, hold: Hold) -> Int {
   if hold.spot.row == 20 { return Int.max_value() }
   yours = stamina_left(@climber(is_you: true), route, hold) else return Int.max_value()
-  if @duel.level == :hard and @options(is_you: true, wall, route.with_hold(hold)).is_empty() {
+  if @setup.level == :hard and @options(is_you: true, wall, route.with_hold(hold)).is_empty() {
     return Int.max_value() - 1
   }
 
@@ -325,7 +317,7 @@ fn Referee.check_attempt(edit self, is_you: Bool, route: Route) -> Bool {
   count = @lines[@next_line..].find_where(line => not line.starts_with("  "))
     else panic("the duel ends in an attempt")
   climber = @climber(is_you)
-  who: Text = if is_you or @duel.rival_stamina is none {
+  who: Text = if is_you or @setup.rival_stamina is none {
     "a {climber.build.name} climber"
   } else {
     "your rival"
@@ -336,14 +328,14 @@ fn Referee.check_attempt(edit self, is_you: Bool, route: Route) -> Bool {
 
 fn Referee.climber(self, is_you: Bool) -> Climber {
   if is_you {
-    return Climber { build: @duel.yours, stamina: @duel.yours.stamina }
+    return Climber { build: @setup.yours, stamina: @setup.yours.stamina }
   }
 
-  Climber { build: @duel.rivals, stamina: @duel.rival_stamina else @duel.rivals.stamina }
+  Climber { build: @setup.rivals, stamina: @setup.rival_stamina else @setup.rivals.stamina }
 }
 
 fn Referee.name_of(self, is_you: Bool) -> Text {
-  if is_you { "You ({@duel.yours.name})" } else { "Your rival ({@duel.rivals.name})" }
+  if is_you { "You ({@setup.yours.name})" } else { "Your rival ({@setup.rivals.name})" }
 }
 
 fn Referee.wait_for_enter(edit self, question: Str, finished_number: Int) {
@@ -359,7 +351,7 @@ fn Referee.wait_for_enter(edit self, question: Str, finished_number: Int) {
 fn Referee.answer_to(edit self, question: Str) -> Text {
   @check_lines([question])
   @next_answer += 1
-  @duel.answers[@next_answer - 1]
+  @answers[@next_answer - 1]
 }
 
 fn Referee.check_lines(edit self, expected: [Text]) {
