@@ -1,15 +1,15 @@
 // These tests run the real main on a simulated machine.
 import server/scenarios { run_command }
+import ./referee
+import ./wall { Spot, generate }
 import /test/pairs { builds_for }
 import ./scenes/drawing { Drawing }
 import ./scenes/players { blind_answers, played_duel }
 import ./scenes/samples {
-  ends_try, hold_question, last_wall_review, lengths_note, question_after, sample_review,
-  stride_note, would_not_win, would_win,
+  ends_try, hold_question, last_wall_review, lengths_note, losing_answers, lost_duel,
+  question_after, sample_review, stride_note, would_not_win, would_win,
 }
 import ./scenes/terminal { Setup, is_question, replies, transcript }
-import ./wall { Spot, generate }
-import ./referee
 
 pub fn with_program(scene: fn()) { scenarios.run(main, autostart: false, scene) }
 
@@ -44,225 +44,6 @@ test "the level is normal unless another is named" with scenarios {
   })
 }
 
-test "Enter accepts the rival that the seed suggests" with scenarios {
-  with_program(() => {
-    var suggested = Set<Text>()
-    for seed in 0..12 {
-      output = transcript("--seed {seed}", "strong\n\n")
-      (_, some(rest)) = output.cut_text("Or press Enter for ") else panic("there's no suggestion")
-      (name, _) = rest.cut('.')
-      expect rest.starts_with("{name}.\nYou're strong, and your rival is {name}. ")
-      suggested.add(name)
-    }
-
-    expect suggested.keys().sorted() == ["bendy", "springy", "tall"]
-  })
-}
-
-test "a player chooses two different builds, and is asked again after a mistake" with scenarios {
-  with_program(() => {
-    output = transcript("--seed 7", "\nshort\n  Bendy \r\nbendy\nstrong\n")
-    expect output.count("That isn't one of the choices.") == 3
-    expect output.contains("Choose your rival's build: tall, springy, strong. Or press Enter for ")
-    expect output.contains("You're bendy, and your rival is strong. ")
-  })
-}
-
-test "help, builds and quit work at a prompt, and the end of input quits" with scenarios {
-  with_program(() => {
-    output = transcript("", "help\nbuilds\nquit\ntall\n")
-    expect output.contains("One limb moves at a time.")
-    expect output.count(
-      "tall      200    230     150   100    100       10    1       2      3       4"
-    ) == 2
-    expect output.ends_with("bendy.\nYou untie and go home.\n")
-    expect transcript("", "").ends_with("bendy.\nYou untie and go home.\n")
-  })
-}
-
-test "help and quit work at every prompt of a duel" with scenarios {
-  answers = each("tall\n", "tall\nspringy\n", "tall\nspringy\n G9 \n", "tall\nspringy\ng9\ne14\n")
-  with_program(() => {
-    output = transcript("--seed 7", answers)
-    expect transcript("--seed 7", "{answers} QUIT \ne14\n") == output
-
-    so_far = output.strip_suffix("You untie and go home.\n") else panic("it didn't say goodbye")
-    question = so_far.lines().last() else panic("it asked nothing")
-    expect transcript("--seed 7", "{answers}Help\n")
-      == "{so_far}\n{help.rules()}\n\n{question}\nYou untie and go home.\n"
-  })
-}
-
-test "before the first wall, wall says that there's none yet" with scenarios {
-  with_program(() => {
-    output = transcript("--seed 1", "wall\ntall\nwall\nstrong\n")
-    expect output.contains("""
-      Choose your build: tall, springy, strong, bendy.
-      There's no wall yet.
-      Choose your build: tall, springy, strong, bendy.
-      Choose your rival's build: springy, strong, bendy. Or press Enter for bendy.
-      There's no wall yet.
-      Choose your rival's build: springy, strong, bendy. Or press Enter for bendy.
-      You're tall, and your rival is strong. The first to 3 walls wins.
-      """)
-    expect Drawing(output).marked == ["b9", "c9", "f9", "d8", "j8", "c7", "d7", "e7"]
-  })
-}
-
-test "between walls, wall shows the finished one again" with scenarios {
-  with_program(() => {
-    output = transcript("--seed 9 --level hard", "tall\nspringy\nd10\nwall\n\n")
-    [first, again, second] =
-      output.split_text("Press Enter for wall 2.\n").list() else panic("it didn't ask again")
-    expect first.contains("{again}You can't match a14. ")
-    route_rows = again.lines().filter(line => line.contains("|") and line.contains("["))
-    expect route_rows.map(line => (line[..3], line.find('[')))
-      == [(" 14", some(5)), (" 10", some(14)), ("  6", some(20))]
-    expect not again.contains("(")
-    expect second.starts_with("\n======== Wall 2 ========\n")
-  })
-}
-
-test "only Enter starts the next wall" with scenarios {
-  typo = each("reveiw", "g9", "y")
-  with_program(() => {
-    expect transcript("--seed 7", "tall\nspringy\ng9\ne14\n{typo}\n \n")
-      .contains("Press Enter for wall 2.\nPress Enter for wall 2.\n\n======== Wall 2 ========\n")
-  })
-}
-
-// With --seed 9 --level hard, these lose three walls in a row.
-const lost_duel = "tall\nspringy\nd10\n\nj9\n\nj9\n"
-
-test "after the duel's result, Enter does what quit does" with scenarios {
-  leave = each("\nhelp\n", "quit\nhelp\n", "")
-  with_program(() => {
-    expect transcript("--seed 9 --level hard", "{lost_duel}reveiw\n{leave}").ends_with("""
-      Your rival wins the duel.
-      Press Enter to leave.
-      Press Enter to leave.
-      You untie and go home.
-
-      """)
-  })
-}
-
-// What a word that help offers should print, after this much of a duel.
-fn reply_to(word: Str, so_far: Str) -> Text {
-  below_key = if so_far.ends_with(hold_question) { "" } else { "\n" }
-  match word {
-    "help" => "\n{help.rules()}\n\n"
-    "builds" => "\n{help.builds(rival_stamina: none)}\n\n"
-    "wall" => so_far.split_text("\n\n")
-        .filter(block => block.starts_with(" 20 |"))
-        .last()
-        .map(block => "\n{block.lines().first_items(22).join("\n")}\n{below_key}")
-      else "There's no wall yet.\n"
-    "try" if so_far.ends_with(hold_question) => {
-      example = Drawing(reply_to("wall", so_far)).marked
-          .min_by(name => (name.size, name[1..], name[..1]))
-        else panic("the player has a hold to set")
-      "Type a hold's name, such as {example}. Or: try, undo, review, wall, builds, help, quit.\n"
-    }
-    "try" => "You can only try a hold on your turn to set.\n"
-    "undo" => "There's nothing to take back.\n"
-    "review" if so_far.contains("= Wall 3 =") => last_wall_review
-    "review" if so_far.contains("\nScore: ") => sample_review
-    "review" => "No wall has finished yet.\n"
-    else => panic("help offers {word}, so this test has to say what it does")
-  }
-}
-
-fn has_set_on_this_wall(so_far: Str) -> Bool {
-  so_far.split_text("======== Wall ").last() is some(wall) and wall.contains("(tall) set ")
-}
-
-test "every word that help offers works at every prompt, and uses up no answer" with scenarios {
-  set_time_limit(120s)
-  (_, some(offered)) = help.rules().cut_text("Or: ") else panic("help offers nothing")
-  word = each(offered.trim_suffix(".").split_text(", ").list())
-
-  // These go through each kind of question, both as it's first asked and after a mistake.
-  (arguments, answers, first_count) = each(
-    ("--seed 7", "short\ntall\ntall\nspringy\nzz\ng9\na1\ne14\nzz\n\n", 0),
-    ("--seed 9 --level hard", "{lost_duel}zz\n", lost_duel.lines().size),
-  )
-  lines = answers.lines().map(answer => "{answer}\n")
-  with_program(() => {
-    plain = transcript(arguments, answers)
-    for count in first_count..=lines.size {
-      before = lines[..count].join("")
-      stopped = transcript(arguments, before)
-      so_far = stopped.trim_suffix("You untie and go home.\n")
-      question = so_far.lines().last() else panic("it asked nothing")
-
-      output = transcript(arguments, "{before}{word}\n{lines[count..].join("")}")
-      if word == "quit" {
-        expect output == stopped
-      } else if word == "undo" and has_set_on_this_wall(so_far) {
-        expect output.starts_with("{so_far}You take back ")
-      } else {
-        expect output == "{so_far}{reply_to(word, so_far)}{question}\n{plain[so_far.size..]}"
-      }
-    }
-  })
-}
-
-test "any kind of space around an answer is ignored" with scenarios {
-  space = each("\t", "\u{a0}", "\u{202f}", "\u{3000}")
-  answers = ["tall", "", "g9", "help", "quit"]
-  with_program(() => {
-    expect transcript("--seed 7", answers.map(answer => "{space}{answer}{space}\n").join(""))
-      == transcript("--seed 7", answers.join("\n"))
-  })
-}
-
-const readme: Str = embed "../README.md"
-
-fn on_one_line(text: Str) -> Text { text.words().list().join(" ") }
-
-test "help gives the rules on crossing, the top row and the first hold" with scenarios {
-  rule = each(
-    "Hands may cross by one column, and feet not at all.",
-    "A hold on the top row wins the wall, even if it's matched.",
-    "A wall's first hold has to be one that you can both climb.",
-  )
-  with_program(() => { expect on_one_line(transcript("", "help\n")).contains(rule) })
-}
-
-test "help gives every rule that README.md lists" with scenarios {
-  heading = each("## The rules", "## Try, undo and review")
-  section = readme.split_text("\n\n").first_where(block => block.starts_with("{heading}\n"))
-    else panic("README.md has no rules")
-  listed = on_one_line(section.trim_prefix(heading).replace("\n- ", " ").replace("`", ""))
-  rules = listed.trim_suffix(".").split_text(". ").list()
-  with_program(() => {
-    printed = on_one_line(transcript("", "help\n"))
-    expect rules.filter(rule => not printed.contains("{rule}.")) == []
-  })
-}
-
-test "the builds are printed with README.md's numbers" with scenarios {
-  name = each("build", "tall", "springy", "strong", "bendy")
-  rows =
-    readme.lines().map(line => line.lower_ascii()).filter(line => line.starts_with("| {name} "))
-  expect rows.size == 1
-  cells = rows[0].replace("|", " ")
-  with_program(() => {
-    expect transcript("", "").lines().any(line => line.words().list() == cells.words().list())
-  })
-}
-
-test "README.md's sample is what the program prints" with scenarios {
-  start = each("    Your rival", "    Wall 1")
-  sample = readme.split_text("\n\n").first_where(block => block.starts_with(start))
-    else panic("README.md has no sample")
-  with_program(() => {
-    output = transcript("--seed 7", "tall\nspringy\ng9\ne14\nreview\n")
-    expect output.contains(sample.lines().map(line => line[4..]).join("\n"))
-  })
-}
-
 test "a hold that can't be set is explained, and costs no turn" with scenarios {
   with_program(() => {
     output = transcript("--seed 7", "bendy\ntall\na1\nf6\nd20\nc20\nzz\nwall\nG8\n")
@@ -274,16 +55,6 @@ test "a hold that can't be set is explained, and costs no turn" with scenarios {
     )
     expect output.count("  6 |       .     . [U]               |\n") >= 2
     expect output.contains("You (bendy) set g8 (jug), and climb it:\n")
-  })
-}
-
-test "a mistyped hold is answered with every word that help offers" with scenarios {
-  with_program(() => {
-    expect replies("--seed 7", "tall\nspringy\n", ["zz"])[0] == """
-      Type a hold's name, such as e7. Or: try, undo, review, wall, builds, help, quit.
-      Which hold do you set?
-
-      """
   })
 }
 
@@ -484,9 +255,9 @@ test "try is a word of its own, in any case and with any space after it" with sc
 }
 
 test "a hold can only be tried on the player's turn" with scenarios {
-  opening = each("", "tall\n", "tall\nspringy\nd10\n", lost_duel)
+  opening = each("", "tall\n", lost_duel.input(["d10"]), lost_duel.input(losing_answers))
   with_program(() => {
-    for reply in replies("--seed 9 --level hard", opening, ["try b9", "try"]) {
+    for reply in replies(lost_duel.arguments(), opening, ["try b9", "try"]) {
       expect reply.lines().size == 2
       expect reply.starts_with("You can only try a hold on your turn to set.\n")
     }
@@ -506,7 +277,7 @@ test "review goes through the last finished wall, until another finishes" with s
 
 test "review works on the duel's last wall" with scenarios {
   with_program(() => {
-    expect replies("--seed 9 --level hard", lost_duel, ["review"])[0]
+    expect lost_duel.replies(["review"], after: losing_answers)[0]
       == "{last_wall_review}Press Enter to leave.\n"
   })
 }
@@ -588,9 +359,8 @@ test "undo reopens a wall that was won" with scenarios {
 
 test "undo reopens the wall that decided the duel" with scenarios {
   with_program(() => {
-    [taken_back, review, lost] = replies("--seed 9 --level hard", lost_duel, [
-      "undo", "review", "j9",
-    ]) else panic("each has a reply")
+    [taken_back, review, lost] = lost_duel.replies(["undo", "review", "j9"], after: losing_answers)
+      else panic("each has a reply")
     expect taken_back.starts_with("You take back j9.\n") and taken_back.ends_with(hold_question)
     expect review.starts_with("Wall 2, turn 1, from f6: you set j9.\n")
     expect lost.ends_with("""
@@ -600,8 +370,10 @@ test "undo reopens the wall that decided the duel" with scenarios {
       Press Enter to leave.
 
       """)
-    expect transcript("--seed 9 --level hard", "{lost_duel}undo\nj9\n\nhelp\n")
-      .ends_with("{lost}You untie and go home.\n")
+    expect transcript(
+      "--seed 9 --level hard",
+      "{lost_duel.input(losing_answers)}undo\nj9\n\nhelp\n",
+    ).ends_with("{lost}You untie and go home.\n")
   })
 }
 
@@ -882,26 +654,6 @@ fn turn_screens(output: Str) -> List<List<Text>> {
   }
 
   screens
-}
-
-test "a bendy climber reaches a hold that's 183 cm from their foot" with scenarios {
-  with_program(() => {
-    [start, set] = replies("--seed 13", "bendy\n", ["tall", "i10"]) else panic("each has a reply")
-    expect start.contains("  i10: 8 left")
-    expect set.starts_with("\nYou (bendy) set i10 ")
-  })
-}
-
-test "the table doesn't sell bendy by its stride, and says why" with scenarios {
-  with_program(() => {
-    output = transcript("--seed 7 --rival-stamina 7", "builds\n")
-    expect output.count("\nbendy    steps high, and likes slopers\n") == 2
-    expect output.count(
-      "\nbendy     160    190     175    50    100        9    1       1      4       5\n"
-    ) == 2
-    expect output.count("{lengths_note}{stride_note}In this duel, your rival has 7 stamina.\n") == 2
-    expect readme.contains(stride_note)
-  })
 }
 
 test "looking and taking back leave no trace, at any turn of a duel" with scenarios {

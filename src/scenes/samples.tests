@@ -1,4 +1,12 @@
-// What the tests of several features expect the program to print.
+// The duels and the printed text that the tests of several features share.
+import ./terminal { Setup }
+
+// This is README.md's sample, whose first wall is lost by g9 and e14.
+pub const sample_duel = Setup { seed: 7, yours: :tall, rivals: :springy }
+
+// These answers lose three walls of this duel in a row.
+pub const lost_duel = Setup { seed: 9, yours: :tall, rivals: :springy, level: :hard }
+pub const losing_answers: List<Text> = ["d10", "", "j9", "", "j9"]
 
 pub const hold_question = "Which hold do you set?\n"
 
@@ -30,6 +38,7 @@ pub const sample_review = """
 
   """
 
+// This is the review of the lost duel's last wall.
 pub const last_wall_review = """
   Wall 3, turn 1, from f6: you set j9.
     Wins: none
