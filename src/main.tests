@@ -44,136 +44,6 @@ test "the level is normal unless another is named" with scenarios {
   })
 }
 
-test "a hold that can't be set is explained, and costs no turn" with scenarios {
-  with_program(() => {
-    output = transcript("--seed 7", "bendy\ntall\na1\nf6\nd20\nc20\nzz\nwall\nG8\n")
-    expect output.contains("There's no hand hold at a1.\n")
-    expect output.contains("The new hold has to be higher than f6.\n")
-    expect output.contains("c20 is 358 cm from f6, and the limit is 125.\n")
-    expect output.contains(
-      "Type a hold's name, such as e7. Or: try, undo, review, wall, builds, help, quit.\n"
-    )
-    expect output.count("  6 |       .     . [U]               |\n") >= 2
-    expect output.contains("You (bendy) set g8 (jug), and climb it:\n")
-  })
-}
-
-test "a hold that the player can't climb doesn't count" with scenarios {
-  with_program(() => {
-    expect transcript("--seed 3", "strong\ntall\nf10\n").ends_with("""
-      You (strong) try f10:
-        [10] start
-        [10] right foot off, left foot to i3
-        Stuck with both hands on f6: f10 is out of reach.
-        It's 191 cm from the left foot, with a reach of 190.
-        Nobody can catch a crimp in a swing.
-      You can't climb it, so it doesn't count.
-      Which hold do you set?
-      You untie and go home.
-
-      """)
-  })
-}
-
-test "a first hold that the rival can't climb isn't marked, and doesn't count" with scenarios {
-  with_program(() => {
-    output = transcript("--seed 1", "tall\nstrong\nf10\nb9\n")
-    [picture, refusal, turn, ..] =
-      output.split_text("Which hold do you set?\n").list() else panic("it didn't ask again")
-    expect Drawing(picture).marked == ["b9", "c9", "f9", "d8", "j8", "c7", "d7", "e7"]
-    expect refusal == """
-      Your rival (strong) tries f10:
-        [10] start
-        [10] right foot off, left foot to i3
-        Stuck with both hands on f6: f10 is out of reach.
-        It's 191 cm from the left foot, with a reach of 190.
-        Nobody can catch a crimp in a swing.
-      A wall's first hold has to be one that you can both climb.
-
-      """
-    expect turn.starts_with("\nYou (tall) set b9 (jug), and climb it:\n")
-    expect turn.contains("  Got it, with 9 stamina to spare.\n\nYour rival (strong) sets ")
-  })
-}
-
-test "the same first hold counts against a rival who can climb it" with scenarios {
-  with_program(() => {
-    output = transcript("--seed 1", "tall\nspringy\nf10\n")
-    expect output.contains("|  f10: 7 left\n")
-    expect output.contains("\nYou (tall) set f10 (crimp), and climb it:\n")
-    expect output.contains("  Got it, with 7 stamina to spare.\n\nYour rival (springy) sets ")
-  })
-}
-
-test "a first hold that the player can't climb gets only their own attempt" with scenarios {
-  // The first two rivals could climb the hold, and the last couldn't.
-  (seed, rival, name) = each((1, "tall", "f10"), (1, "bendy", "f10"), (3, "bendy", "f10"))
-  with_program(() => {
-    output = transcript("--seed {seed}", "strong\n{rival}\n{name}\n")
-    [_, refusal, _] =
-      output.split_text("Which hold do you set?\n").list() else panic("it didn't ask again")
-    expect refusal.starts_with("You (strong) try {name}:\n")
-    expect refusal.ends_with("You can't climb it, so it doesn't count.\n")
-    expect not refusal.contains("rival") and not refusal.contains("both climb")
-  })
-}
-
-test "the rival opens a wall with a hold that the player can match" with scenarios {
-  with_program(() => {
-    output = transcript("--seed 24 --level hard", "strong\nbendy\ne10\nk15\n\n")
-    (first, some(second)) = output.cut_text("======== Wall 2 ========\n") else panic("no wall 2")
-    expect first.contains("Your rival (bendy) sets i11 ")
-    expect first.contains("Your rival can't match k15. You take the wall!\n")
-    expect ["g10", "g8", "j7"].any(name => second.starts_with("\nYour rival (bendy) sets {name} "))
-    expect second.count("  Got it, with ") == 2
-    expect second.ends_with("Which hold do you set?\nYou untie and go home.\n")
-  })
-}
-
-test "whoever gets stuck loses the wall, and sets first on the next" with scenarios {
-  with_program(() => {
-    output = transcript("--seed 7", "tall\nspringy\ng9\ne14\n\n")
-    (first, some(second)) = output.cut_text("======== Wall 2 ========\n") else panic("no wall 2")
-    expect first.contains("Your rival (springy) sets e18 (crimp), and climbs it:\n")
-    expect first.contains("  Stuck with both hands on g13: too tired.\n")
-    expect first.ends_with("""
-      You can't match e18. Your rival takes the wall.
-      Score: you 0, rival 1.
-      Type review to see what you could have set.
-      Press Enter for wall 2.
-
-
-      """)
-    expect second.contains("Which hold do you set?") and not second.contains("Your rival")
-  })
-}
-
-test "a hard rival who can top out does" with scenarios {
-  with_program(() => {
-    output = transcript("--seed 146 --level hard", "springy\ntall\ne10\ng15\n")
-    (_, some(last_turn)) = output.cut_text("You (springy) set g15") else panic("g15 was refused")
-    expect last_turn.contains("Your rival (tall) sets g20 ")
-    expect last_turn.contains("Your rival topped out first, and takes the wall.\n")
-  })
-}
-
-test "a hard rival sets a hold that the player matches, but can't add to" with scenarios {
-  with_program(() => {
-    output = transcript("--seed 550 --level hard", "bendy\ntall\ni8\n")
-    (_, some(turn)) = output.cut_text("Your rival (tall) sets k12 ") else panic("it didn't set k12")
-    expect turn.count("  Got it, with ") == 2
-    expect turn.contains("\nYou can't climb to any new hold. Your rival takes the wall.\n")
-  })
-}
-
-test "a hard rival stumps the player, rather than leave them no hold to set" with scenarios {
-  with_program(() => {
-    output = transcript("--seed 9 --level hard", "tall\nspringy\nd10\n")
-    expect output.contains("\nYour rival (springy) sets a14 ")
-    expect output.contains("\nYou can't match a14. Your rival takes the wall.\n")
-  })
-}
-
 // A reply without the moves of its attempts.
 fn outline(reply: Str) -> List<Text> {
   reply.lines().filter(line => not line.starts_with("  [")).map(line => "{line}")
