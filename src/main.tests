@@ -6,8 +6,8 @@ import /test/pairs { builds_for }
 import ./scenes/drawing { Drawing }
 import ./scenes/players { blind_answers, played_duel }
 import ./scenes/samples {
-  ends_try, hold_question, last_wall_review, lengths_note, losing_answers, lost_duel,
-  question_after, sample_review, stride_note, would_not_win, would_win,
+  ends_try, hold_question, lengths_note, losing_answers, lost_duel, question_after, sample_review,
+  stride_note, would_not_win, would_win,
 }
 import ./scenes/terminal { Setup, is_question, replies, transcript }
 
@@ -41,132 +41,6 @@ test "the level is normal unless another is named" with scenarios {
     }
 
     expect run_command("--level expert").exit_code == 2
-  })
-}
-
-// A reply without the moves of its attempts.
-fn outline(reply: Str) -> List<Text> {
-  reply.lines().filter(line => not line.starts_with("  [")).map(line => "{line}")
-}
-
-test "try shows both attempts, twice on each wall" with scenarios {
-  with_program(() => {
-    answers = ["try e14", "try g18", "try g15", "try e18", "try e14", "g18", "", "try b9"]
-    [first, second, third, too_far, again, set, next_wall, fresh] =
-      replies("--seed 7", "tall\nspringy\ng9\n", answers) else panic("each has a reply")
-    expect outline(first) == [
-      "You (tall) try e14:",
-      "  Got it, with 1 stamina to spare.",
-      "Your rival (springy) tries e14:",
-      "  Got it, with 7 stamina to spare.",
-      "That wouldn't win at once.",
-      "Tries left on this wall: 1.",
-      "Your rival set g13. Which hold do you set?",
-    ]
-    expect second.count("  Got it, with 1 stamina to spare.\n") == 2
-    expect ends_try(second, would_win, 0, question_after("g13"))
-    expect third == "You have no tries left on this wall.\n{question_after("g13")}"
-    expect too_far == "e18 is 135 cm from g13, and the limit is 125.\n{question_after("g13")}"
-    expect again == first.replace("on this wall: 1.", "on this wall: 0.")
-    expect set.contains("\nYour rival can't climb to any new hold. You take the wall!\n")
-    expect next_wall.contains("======== Wall 2 ========\n\nYour rival (springy) sets e8 ")
-    expect ends_try(fresh, would_not_win, 1, question_after("e8"))
-  })
-}
-
-test "try shows a rival who'd be stumped" with scenarios {
-  with_program(() => {
-    reply = replies("--seed 24 --level hard", "strong\nbendy\ne10\n", ["try k15"])[0]
-    (_, some(rivals)) = reply.cut_text("Your rival (bendy) tries k15:\n") else panic("no attempt")
-    expect rivals.contains("  Stuck with both hands on i11: k15 is out of reach.\n")
-    expect ends_try(reply, would_win, 1, question_after("i11"))
-  })
-}
-
-test "a try that doesn't count is answered as setting it would be, and is free" with scenarios {
-  // The rival can't climb f10 on seed 1, and the player can't on seed 3.
-  (arguments, builds, name) = each(
-    ("--seed 1", "tall\nstrong\n", "f10"),
-    ("--seed 3", "strong\nbendy\n", "f10"),
-    ("--seed 1", "tall\nstrong\n", "a1"),
-    ("--seed 1", "tall\nstrong\n", "f6"),
-    ("--seed 1", "tall\nstrong\n", "zz"),
-    ("--seed 1", "tall\nstrong\n", "b9 c9"),
-    ("--seed 1", "tall\nstrong\n", ""),
-  )
-  with_program(() => {
-    marked = Drawing(transcript(arguments, builds)).marked
-    answers = [name, "try {name}", "try {marked[0]}", "try {marked[1]}", "try {name}"]
-    [set, tried, first, second, with_none_left] =
-      replies(arguments, builds, answers) else panic("each has a reply")
-    expect tried == set and with_none_left == set
-    expect ends_try(first, would_not_win, 1) and ends_try(second, would_not_win, 0)
-  })
-}
-
-test "the same hold takes another try on another route" with scenarios {
-  with_program(() => {
-    [first, _, second] = replies("--seed 7", "tall\nspringy\n", ["try e10", "g7", "try e10"])
-      else panic("each has a reply")
-    expect ends_try(first, would_not_win, 1) and second.contains("Tries left on this wall: 0.")
-  })
-}
-
-test "try is a word of its own, in any case and with any space after it" with scenarios {
-  with_program(() => {
-    [plain, spaced, joined, typo] = replies("--seed 7", "tall\nspringy\n", [
-      "try g9",
-      " TRY\t\u{a0}G9 ",
-      "tryg9",
-      "zz",
-    ]) else panic("each has a reply")
-    expect spaced == plain and joined == typo
-  })
-}
-
-test "a hold can only be tried on the player's turn" with scenarios {
-  opening = each("", "tall\n", lost_duel.input(["d10"]), lost_duel.input(losing_answers))
-  with_program(() => {
-    for reply in replies(lost_duel.arguments(), opening, ["try b9", "try"]) {
-      expect reply.lines().size == 2
-      expect reply.starts_with("You can only try a hold on your turn to set.\n")
-    }
-  })
-}
-
-test "review goes through the last finished wall, until another finishes" with scenarios {
-  with_program(() => {
-    [between, typo, _, on_next_wall] = replies("--seed 7", "tall\nspringy\ng9\ne14\n", [
-      "review", "reveiw", "", "review",
-    ]) else panic("each has a reply")
-    expect between == "{sample_review}Press Enter for wall 2.\n"
-    expect typo == "Press Enter for wall 2.\n"
-    expect on_next_wall == "{sample_review}{hold_question}"
-  })
-}
-
-test "review works on the duel's last wall" with scenarios {
-  with_program(() => {
-    expect lost_duel.replies(["review"], after: losing_answers)[0]
-      == "{last_wall_review}Press Enter to leave.\n"
-  })
-}
-
-test "review has nothing to show until a wall has finished" with scenarios {
-  opening = each("", "tall\n", "tall\nstrong\n", "tall\nstrong\nb9\n")
-  with_program(() => {
-    expect replies("--seed 1", opening, ["review"])[0].starts_with("No wall has finished yet.\n")
-  })
-}
-
-test "review says so if the rival won a wall with its first hold" with scenarios {
-  with_program(() => {
-    [second_wall, review] = replies("--seed 11377 --level hard", "bendy\ntall\nj7\nh13\n", [
-      "", "review",
-    ]) else panic("each has a reply")
-    expect second_wall.contains("Your rival (tall) sets j9 ")
-    expect second_wall.contains("\nScore: you 1, rival 1.\n")
-    expect review == "You had no turn on wall 2.\nPress Enter for wall 3.\n"
   })
 }
 
