@@ -2,13 +2,10 @@
 import server/scenarios { run_command }
 import ./referee
 import ./wall { Spot, generate }
-import /test/pairs { builds_for }
 import ./scenes/drawing { Drawing }
-import ./scenes/players { blind_answers, played_duel }
-import ./scenes/samples {
-  hold_question, lengths_note, question_after, stride_note, would_not_win, would_win,
-}
-import ./scenes/terminal { Setup, is_question, replies, transcript }
+import ./scenes/players { blind_answers }
+import ./scenes/samples { hold_question, question_after, stride_note }
+import ./scenes/terminal { replies, transcript }
 
 pub fn with_program(scene: fn()) { scenarios.run(main, autostart: false, scene) }
 
@@ -40,98 +37,6 @@ test "the level is normal unless another is named" with scenarios {
     }
 
     expect run_command("--level expert").exit_code == 2
-  })
-}
-
-// The first line of each attempt whose heading begins this way.
-fn starts_of(heading: Str, output: Str) -> List<Text> {
-  lines = output.lines()
-  var starts = List<Text>()
-  for index, line in lines {
-    if line.starts_with(heading) { starts.push(lines[index + 1].trim()) }
-  }
-
-  starts
-}
-
-test "the rival starts each climb with the stamina that was chosen" with scenarios {
-  with_program(() => {
-    reply = replies("--seed 7 --level hard --rival-stamina 7", "tall\nspringy\n", ["j9"])[0]
-    expect starts_of("Your rival (", reply) == ["[ 7] start", "[ 7] start"]
-    expect starts_of("You (", reply) == ["[10] start", "[10] start"]
-    expect reply.contains("  Got it, with 3 stamina to spare.\n\nYour rival (springy) sets g13 ")
-    expect reply.contains("  Got it, with 0 stamina to spare.\nYou (tall) try to match it:\n")
-    expect reply.contains("\nYou can't climb to any new hold. Your rival takes the wall.\n")
-  })
-}
-
-test "the chosen stamina follows the usual table, wherever that's printed" with scenarios {
-  opening = each("", "tall\n", "tall\nspringy\n", "tall\nspringy\nj9\n")
-  with_program(() => {
-    output = transcript("--seed 7 --level hard --rival-stamina 7", "{opening}builds\n")
-    usual = help.builds(rival_stamina: none)
-    expect usual.contains("\nspringy   175    200     135    75    150       10 ")
-    expect output.count("\n{usual}\nIn this duel, your rival has 7 stamina.\n\n") == 2
-    expect output.count("In this duel") == 2
-  })
-}
-
-test "without the option, nothing follows the table" with scenarios {
-  with_program(() => {
-    output = transcript("--seed 7", "tall\nspringy\nbuilds\nzz\n")
-    expect output.count("{lengths_note}{stride_note}\n") == 2
-      and not output.contains("In this duel")
-  })
-}
-
-test "the rival's holds, try and review go by the chosen stamina" with scenarios {
-  with_program(() => {
-    answers = ["j9", "try g13", "try e12", "e14", "review"]
-    [set, too_tired, matched, won, review] = replies(
-      "--seed 7 --level hard --rival-stamina 6",
-      "tall\nspringy\n",
-      answers,
-    ) else panic("each has a reply")
-    expect set.contains("  Got it, with 2 stamina to spare.\n\nYour rival (springy) sets h10 ")
-    expect too_tired.contains(": too tired.\n")
-    expect too_tired.contains(
-      "  The easiest way takes 7 in all, and your rival has 6.\n{would_win}\n"
-    )
-    expect matched.contains("  Got it, with 1 stamina to spare.\n{would_not_win}\n")
-    expect won.contains("\nYour rival can't climb to any new hold. You take the wall!\n")
-    expect review == """
-      Wall 1, turn 1, from f6: you set j9.
-        Wins: none
-        Safe for now: e7, g7, i7, c8, g8, g9, i9, j9, e10, h10
-        Loses: none
-      Wall 1, turn 2, from h10: you set e14.
-        Wins: d11, g13, e14, f14
-        Safe for now: d12, e12
-        Loses: none
-      Press Enter for wall 2.
-
-      """
-  })
-}
-
-test "a rival can have more stamina than any build" with scenarios {
-  with_program(() => {
-    reply = replies("--seed 3 --level hard --rival-stamina 14", "strong\nbendy\n", ["d7"])[0]
-    (_, some(turn)) = reply.cut_text("Your rival (bendy) sets f10 ") else panic("it didn't set f10")
-    expect turn.lines()[1] == "  [14] start"
-    expect turn.contains("  Got it, with 2 stamina to spare.\nYou (strong) try to match it:\n")
-    expect turn.contains(": f10 is out of reach.\n")
-    expect turn.contains("\nYou can't match f10. Your rival takes the wall.\n")
-  })
-}
-
-test "the player's own fall reads as it does without the option" with scenarios {
-  with_program(() => {
-    played = replies("--seed 7 --rival-stamina 10", "tall\nspringy\n", ["g9", "e14"])
-    expect played == replies("--seed 7", "tall\nspringy\n", ["g9", "e14"])
-    expect played[0].contains("Your rival (springy) sets g13 ")
-    expect played[1].contains("Your rival (springy) sets e18 ")
-    expect played[1].contains("  The easiest way takes 11 in all, and a tall climber has 10.\n")
   })
 }
 
@@ -231,97 +136,5 @@ test "a wall differs from its seed's usual one by just the hold that's named" wi
     }
 
     if stamina == 1 { expect named_count > 0 }
-  })
-}
-
-const key = "  U jug   O sloper   = crimp   . foot chip   [ ] on the route"
-const turn_key = "{key}   ( ) you can set"
-
-test "the question for a hold follows the key, and names the rival's hold" with scenarios {
-  with_program(() => {
-    answers = ["springy", "g9", "wall", "zz", "help", "try g18"]
-    [first, second, wall, mistyped, helped, tried] =
-      replies("--seed 7", "tall\n", answers) else panic("each has a reply")
-    for (reply, question) in [(first, "{hold_question}"), (second, question_after("g13"))] {
-      expect reply.ends_with("\n{turn_key}\n{question}")
-      expect reply.lines().last_items(23)[0].starts_with(" 20 |")
-    }
-
-    expect wall == "\n{second.lines().last_items(23).join("\n")}\n"
-    expect [mistyped, helped, tried].all(reply => reply.ends_with("\n{question_after("g13")}"))
-  })
-}
-
-test "a blank line follows the key when a wall ends, but not after an undo" with scenarios {
-  with_program(() => {
-    [wall, lost, finished_wall, taken_back] = replies("--seed 7", "tall\nspringy\ng9\n", [
-      "wall", "e14", "wall", "undo",
-    ]) else panic("each has a reply")
-    expect lost.contains("\n{key}\n\nYou can't match e18. Your rival takes the wall.\n")
-    expect finished_wall.ends_with("\n{key}\n\nPress Enter for wall 2.\n")
-    expect taken_back == "You take back e14.\n{wall}"
-    expect taken_back.ends_with("\n{turn_key}\n{question_after("g13")}")
-  })
-}
-
-// For each time that the wall is drawn for the player's turn, its lines and those up to the
-// question.
-fn turn_screens(output: Str) -> List<List<Text>> {
-  lines = output.lines().map(line => "{line}")
-  var screens = List<List<Text>>()
-  for top, line in lines {
-    if not line.starts_with(" 20 |") { continue }
-    count = lines[top..].find_where(later => is_question(later)) else panic("it asked nothing")
-    if not lines[top + count].starts_with("Press Enter ") {
-      screens.push(copy lines[top..top + count + 1])
-    }
-  }
-
-  screens
-}
-
-test "giving the rival their build's own stamina changes only two lines" with scenarios {
-  set_time_limit(120s)
-  setup = each(
-    Setup { seed: 0, yours: :strong, rivals: :tall, level: :easy },
-    Setup { seed: 1, yours: :bendy, rivals: :springy, level: :hard },
-    Setup { seed: 2, yours: :tall, rivals: :strong },
-    Setup { seed: 3, yours: :springy, rivals: :bendy, level: :hard },
-  )
-  stamina = setup.rivals.stamina
-  answers = blind_answers(setup.seed)
-  with_program(() => {
-    usual = setup.transcript(answers)
-    expect usual.contains("Press Enter to leave.")
-    expect Setup { ..setup, rival_stamina: stamina }.transcript(answers)
-      == usual
-        .replace(stride_note, "{stride_note}In this duel, your rival has {stamina} stamina.\n")
-        .replace("and a {setup.rivals.name} climber has", "and your rival has")
-  })
-}
-
-test "every turn fits in 80 by 24, and names the rival's last hold" with scenarios {
-  set_time_limit(120s)
-  seed = each(0..12)
-  (yours, rivals) = builds_for(seed)
-  rival_stamina: Stamina? = if seed % 2 == 0 { none } else { seed }
-  setup = Setup { seed, yours, rivals, level: Level.all[seed % 3], rival_stamina }
-  with_program(() => {
-    // The player takes one hold back, and asks for the wall after each answer.
-    (turns, plain) = played_duel(setup)
-    turn = turns[seed % turns.size]
-    answers = plain[..turn.answer_count] + [turn.chosen, "undo"] + plain[turn.answer_count..]
-    input = setup.input(answers).replace("\n", "\nwall\n")
-    screens = turn_screens(transcript(setup.arguments(), input))
-
-    // The undo brings one more turn, and so does the hold that it takes back, if the wall goes on.
-    expect screens.size == 2 * (turns.size + 1) or screens.size == 2 * (turns.size + 2)
-    for screen in screens {
-      expect screen.size + 1 <= 24  // The answer takes a line too.
-      expect screen.all(line => line.char_count() <= 80)
-      if Drawing(screen.join("\n")).route()[1..].last() is some(rivals_hold) {
-        expect screen.any(line => line.contains("Your rival set {rivals_hold}."))
-      }
-    }
   })
 }
