@@ -1,0 +1,84 @@
+// The hold that becomes a jug, when a tired rival could climb no first hold.
+import server/scenarios
+import /src/body { Build }
+import /src/main { with_program }
+import /src/referee
+import /src/wall { Spot, generate }
+import ./drawing { Drawing }
+import ./samples { hold_question, question_after }
+import ./terminal { Setup }
+
+const jug_note = "e7 has become a jug, so that this wall has a first hold.\n"
+
+test "the player is told once of a hold that has become a jug" with scenarios {
+  setup = Setup { seed: 66, yours: :strong, rivals: :tall, level: :hard, rival_stamina: 1 }
+  with_program(() => {
+    start = setup.start()
+    [set, wall, taken_back] = setup.replies(["e7", "wall", "undo"]) else panic("each has a reply")
+    expect start.contains("\n======== Wall 1 ========\n{jug_note}")
+    expect start.ends_with(hold_question) and not start.contains("Score: ")
+    expect [start, set, wall, taken_back].join("").count("become a jug") == 1
+    expect set.contains("\nYour rival (tall) sets a9 ")
+    for drawing in [Drawing(start), Drawing(taken_back)] {
+      expect drawing.at("e7") == "(U)" and drawing.marked == ["e7"]
+    }
+
+    expect taken_back.ends_with("\n{hold_question}")
+
+    usual = Setup { ..setup, rival_stamina: none }.start()
+    expect Drawing(usual).at("e7") == "(=)" and not usual.contains("become a jug")
+  })
+}
+
+test "the player is told of the jug when their rival opens the wall" with scenarios {
+  setup = Setup { seed: 29, yours: :strong, rivals: :tall, level: :hard, rival_stamina: 1 }
+  with_program(() => {
+    output = setup.transcript(["c10", "h15", ""])
+    (first, some(second)) = output.cut_text("======== Wall 2 ========\n") else panic("no wall 2")
+    expect first.contains("\nScore: you 1, rival 0.\n") and not first.contains("become a jug")
+    expect second.starts_with("{jug_note}\nYour rival (tall) sets e7 (jug), ")
+    expect second.ends_with("\n{question_after("e7")}You untie and go home.\n")
+  })
+}
+
+test "a wall stays as it is if the tired rival has one first hold" with scenarios {
+  setup = Setup { seed: 34, yours: :bendy, rivals: :tall, rival_stamina: 1 }
+  with_program(() => {
+    output = setup.transcript([])
+    expect Drawing(output).at("f7") == " O " and not output.contains("become a jug")
+    expect Drawing(output).marked == ["j8"] and output.contains("|  j8: 8 left\n")
+  })
+}
+
+// The spots where the drawing isn't this seed's usual first wall.
+fn changed_spots(drawing: Drawing, seed: Int) -> List<Text> {
+  usual = generate(seed, 1)
+  spots = List.filled_by(11 * 20, index => Spot { column: index % 11, row: 1 + index / 11 })
+  spots
+    .filter(spot => drawing.at(spot.name())[1..2] != referee.symbol_at(usual, spot))
+    .map(spot => spot.name())
+}
+
+test "a wall differs from its seed's usual one by just the hold that's named" with scenarios {
+  set_time_limit(120s)
+  (yours, rivals, stamina) = each(
+    (Build.strong, Build.tall, 1),
+    (Build.bendy, Build.springy, 1),
+    (Build.tall, Build.bendy, 3),
+  )
+  with_program(() => {
+    var named_count = 0
+    for seed in 0..100 {
+      output = Setup { seed, yours, rivals, rival_stamina: stamina }.transcript([])
+      named = output.lines().filter_map(
+        line => line.strip_suffix(" has become a jug, so that this wall has a first hold.")
+      )
+      drawing = Drawing(output)
+      expect changed_spots(drawing, seed) == named.map(name => "{name}")
+      expect named.size <= 1 and named.all(name => drawing.at(name) == "(U)")
+      named_count += named.size
+    }
+
+    if stamina == 1 { expect named_count > 0 }
+  })
+}
