@@ -1,5 +1,6 @@
 // These are the tests of the command line. Those of each other feature are in scenes/.
 import server/scenarios { run_command }
+import ./scenes/drawing { Drawing }
 import ./scenes/players { blind_answers }
 import ./scenes/samples { sample_duel, stride_note }
 import ./scenes/terminal { transcript }
@@ -14,6 +15,18 @@ test "the seed chooses the wall" with scenarios {
     expect output.contains("\n      a  b  c  d  e  f  g  h  i  j  k\n")
     expect transcript("--seed 7", "tall\n\n") == output
     expect run_command("--seed seven").exit_code == 2
+  })
+}
+
+test "a negative seed has walls of its own" with scenarios {
+  with_program(() => {
+    output = transcript("--seed -5", "tall\n\n")
+    expect output.starts_with("MATCH MY REACH (seed -5)\n")
+    expect output.contains("\nYou're tall, and your rival is strong. ")
+
+    marked = Drawing(output).marked
+    expect marked == ["f10", "b9", "d9", "i9", "b8", "d8", "g8", "c7", "h7"]
+    expect marked != Drawing(transcript("--seed 5", "tall\n\n")).marked
   })
 }
 

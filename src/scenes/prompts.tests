@@ -6,7 +6,7 @@ import ./drawing { Drawing }
 import ./samples {
   hold_question, last_wall_review, losing_answers, lost_duel, sample_duel, sample_review,
 }
-import ./terminal { transcript }
+import ./terminal { replies, transcript }
 
 // What a word that help offers should print, after this much of a duel.
 fn reply_to(word: Str, so_far: Str) -> Text {
@@ -166,5 +166,14 @@ test "after the duel's result, Enter does what quit does" with scenarios {
       You untie and go home.
 
       """)
+  })
+}
+
+test "a question mark prints just what help does" with scenarios {
+  earlier = each("", "tall\n", sample_duel.input([]), sample_duel.input(["g9", "e14"]))
+  with_program(() => {
+    [asked, helped] =
+      replies(sample_duel.arguments(), earlier, ["?", "help"]) else panic("each has a reply")
+    expect asked == helped and asked.starts_with("\n{help.rules()}\n\n")
   })
 }

@@ -3,7 +3,9 @@ import server/scenarios
 import /src/help
 import /src/main { with_program }
 import ./players { blind_answers }
-import ./samples { lengths_note, sample_duel, stride_note, would_not_win, would_win }
+import ./samples {
+  lengths_note, sample_duel, stride_note, would_not_win, would_win, winning_answers, won_duel,
+}
 import ./terminal { Setup, transcript }
 
 // The first line of each attempt whose heading begins this way.
@@ -116,5 +118,14 @@ test "giving the rival their build's own stamina changes only two lines" with sc
       == usual
         .replace(stride_note, "{stride_note}In this duel, your rival has {stamina} stamina.\n")
         .replace("and a {setup.rivals.name} climber has", "and your rival has")
+  })
+}
+
+test "builds still gives the chosen stamina once the duel is won" with scenarios {
+  with_program(() => {
+    [.., won, table] = won_duel.replies(winning_answers + ["builds"]) else panic("each has a reply")
+    expect won.ends_with("\nScore: you 3, rival 0.\nYou win the duel!\nPress Enter to leave.\n")
+    expect table
+      == "\n{help.builds(rival_stamina: none)}\nIn this duel, your rival has 4 stamina.\n\nPress Enter to leave.\n"
   })
 }

@@ -8,6 +8,17 @@ pub const sample_duel = Setup { seed: 7, yours: :tall, rivals: :springy }
 pub const lost_duel = Setup { seed: 9, yours: :tall, rivals: :springy, level: :hard }
 pub const losing_answers: List<Text> = ["d10", "", "j9", "", "j9"]
 
+// These win three walls of this one.
+pub const won_duel = Setup {
+  seed: 28,
+  yours: :tall,
+  rivals: :springy,
+  level: :hard,
+  rival_stamina: 4,
+}
+
+pub const winning_answers: List<Text> = ["f11", "", "d12", "", "a11"]
+
 pub const hold_question = "Which hold do you set?\n"
 
 pub fn question_after(rivals_hold: Str) -> Text { "Your rival set {rivals_hold}. {hold_question}" }

@@ -6,7 +6,7 @@ import ./drawing { Drawing }
 import ./players { played_duel }
 import ./samples {
   ends_try, hold_question, losing_answers, lost_duel, question_after, sample_duel, sample_review,
-  would_not_win,
+  winning_answers, won_duel, would_not_win,
 }
 import ./terminal { Setup, replies }
 
@@ -83,6 +83,39 @@ test "undo reopens the wall that decided the duel" with scenarios {
       """)
     expect lost_duel.transcript(losing_answers + ["undo", "j9", "", "help"])
       .ends_with("{lost}You untie and go home.\n")
+  })
+}
+
+test "undo reopens a duel that was won, which can then go on" with scenarios {
+  with_program(() => {
+    [_, taken_back, lost, next_wall] = won_duel.replies(
+      ["builds", "undo", "e8", ""],
+      after: winning_answers,
+    ) else panic("each has a reply")
+    expect taken_back.starts_with("You take back a11.\n")
+    expect taken_back.ends_with("\n{question_after("b7")}")
+    expect lost.ends_with("""
+      You can't match e13. Your rival takes the wall.
+      Score: you 2, rival 1.
+      Type review to see what you could have set.
+      Press Enter for wall 4.
+
+      """)
+    expect next_wall.starts_with("\n======== Wall 4 ========\n\n 20 |")
+    expect Drawing(next_wall).route() == ["f6"] and next_wall.ends_with("\n{hold_question}")
+  })
+}
+
+test "undo reopens a wall where the player had no hold to set" with scenarios {
+  setup = Setup { seed: 550, yours: :bendy, rivals: :tall, level: :hard }
+  with_program(() => {
+    [lost, taken_back, review] =
+      setup.replies(["i8", "undo", "review"]) else panic("each has a reply")
+    expect lost.contains("\nYou can't climb to any new hold. Your rival takes the wall.\n")
+    expect taken_back.starts_with("You take back i8.\n")
+      and taken_back.ends_with("\n{hold_question}")
+    expect Drawing(taken_back).route() == ["f6"]
+    expect review == "No wall has finished yet.\n{hold_question}"
   })
 }
 
