@@ -15,14 +15,14 @@ pub table Level | options_weighed: Size? | looks_ahead: Bool {
 
 // The other climber can't match this challenge, or the rules let no hold follow it.
 spec fn wins_outright(round: Round, option: Challenge) -> Bool {
-  not can_climb(round.builds.of(round.setter.other()), option.climb.route)
+  not can_climb(round.matchup.climber(round.setter.other()), option.climb.route)
     or every next: Spot { not may_follow(option.hold().spot, next) }
 }
 
 // The other climber couldn't add any hold to this challenge.
 spec fn is_dead_end(round: Round, option: Challenge) -> Bool {
   every next: Spot {
-    not can_add(round.wall, round.builds.of(round.setter.other()), option.climb.route, next)
+    not can_add(round.wall, round.matchup.climber(round.setter.other()), option.climb.route, next)
   }
 }
 
@@ -70,8 +70,8 @@ fn advantage(round: Round, level: Level, option: Challenge) -> (Bool, Bool, Int)
   if spot.is_at_top() { return (true, false, 0) }
   prove may_follow(spot, Spot { ..spot, row: spot.row + 1 })  // So only stumping can win outright.
 
-  :finished(answer) =
-    attempt(round.builds.of(round.setter.other()), option.climb.route) else return (true, false, 0)
+  :finished(answer) = attempt(round.matchup.climber(round.setter.other()), option.climb.route)
+    else return (true, false, 0)
   lead = option.climb.stamina() - answer.stamina()
   (false, level.looks_ahead and not round.after(option).has_an_option(), lead)
 }

@@ -1,8 +1,9 @@
 import ./fixtures { at, hold, wall_of }
-import ./round { Builds, Refusal }
+import ./matchup { Matchup }
+import ./round { Refusal }
 import ./wall { Hold, Spot, generate }
 
-const builds = Builds { human: :tall, computer: :springy }
+const tall_and_springy = Matchup { human: :tall, computer: :springy }
 
 fn chosen_in(round: Round, level: Level, seed: Int) -> Spot? {
   var rng = random.new(seed)
@@ -11,13 +12,13 @@ fn chosen_in(round: Round, level: Level, seed: Int) -> Spot? {
 
 // The computer's choice of a second hold, after the player opens with one that's no help to anyone.
 fn chosen(holds: [Hold], level: Level, seed: Int) -> Spot? {
-  var round = Round(wall_of([hold("c7", :crimp)] + holds), builds, :human)
+  var round = Round(wall_of([hold("c7", :crimp)] + holds), tall_and_springy, :human)
   _ = round.set(at("c7")) catch Refusal(_) { panic("both can climb it") }
   chosen_in(round, level, seed)
 }
 
 test "it never opens with a hold that stumps its rival" (level: Level, seed: Int) {
-  round = Round(wall_of([hold("e7", :jug), hold("f11", :jug)]), builds, :computer)
+  round = Round(wall_of([hold("e7", :jug), hold("f11", :jug)]), tall_and_springy, :computer)
   expect chosen_in(round, level, seed) == at("e7")
 }
 
@@ -49,7 +50,8 @@ test "a hold that follows is only a way on if the rival can climb to it" (seed: 
 
 // Such a hold counts, as README.md says of a tired rival.
 test "a hard computer opens with a hold that its rival matches but can't add to" (seed: Int) {
-  expect chosen_in(Round(wall_of(with_a_dead_end), builds, :computer), :hard, seed) == at("f9")
+  expect chosen_in(Round(wall_of(with_a_dead_end), tall_and_springy, :computer), :hard, seed)
+    == at("f9")
 }
 
 test "a hard computer would rather stump its rival than leave them no hold" (seed: Int) {
@@ -99,8 +101,12 @@ test "it gives up rather than set a hold that only its rival can reach" (level: 
   expect chosen([hold("f9", :crimp)], level, seed) is none
 }
 
-test "on a real wall, every hold that it chooses counts" (pair: Builds, level: Level, seed: Int) {
-  var rng = random.new(seed), round = Round(generate(seed, 1), pair, :computer)
+test "on a real wall, every hold that it chooses counts" (
+  matchup: Matchup,
+  level: Level,
+  seed: Int,
+) {
+  var rng = random.new(seed), round = Round(generate(seed, 1), matchup, :computer)
   for _ in 0..2 {
     choice = choose(round, level, edit rng) else break
     expect round.set(choice.hold().spot).challenge.climb.pose() == choice.climb.pose()

@@ -3,9 +3,10 @@ import io
 import random { Rng }
 import ./computer { Level }
 import ./history { History, UndoRefusal }
+import ./matchup { Matchup, Player }
 import ./picture
 import ./prompt
-import ./round { Builds, Player, Refusal, Round, Turn, max_gap_cm }
+import ./round { Refusal, Round, Turn, max_gap_cm }
 import ./rulebook { can_climb }
 import ./search { Attempt }
 import ./story
@@ -16,8 +17,10 @@ pub const walls_to_win = 3
 // How a round ended. Whoever would have set next has lost it.
 type Ending = stuck | no_hold_to_set
 
-pub fn play(edit input: io.Reader, seed: Int, builds: Builds, level: Level, edit rng: Rng) {
-  claim before play_wall(_, next, _, _, _) { next.builds == builds and next.challenges.is_empty() }
+pub fn play(edit input: io.Reader, seed: Int, matchup: Matchup, level: Level, edit rng: Rng) {
+  claim before play_wall(_, next, _, _, _) {
+    next.matchup == matchup and next.challenges.is_empty()
+  }
 
   // Each wall is played as it was opened.
   claim before play_wall(_, next, _, _, so_far) {
@@ -48,13 +51,13 @@ pub fn play(edit input: io.Reader, seed: Int, builds: Builds, level: Level, edit
     }
 
     history.begin_wall()
-    var round = open_wall(seed, history.wall_number, builds, first_setter)
+    var round = open_wall(seed, history.wall_number, matchup, first_setter)
     play_wall(edit input, edit round, level, edit rng, edit history)
     first_setter = round.setter
   }
 }
 
-fn open_wall(seed: Int, number: Int, builds: Builds, setter: Player) -> Round {
+fn open_wall(seed: Int, number: Int, matchup: Matchup, setter: Player) -> Round {
   // The wall differs from the seed's usual one just when the player is told so, and only by the
   // hold that's named.
   claim (show_new_jug called) == (result.wall != wall.generate(seed, number))
@@ -66,7 +69,7 @@ fn open_wall(seed: Int, number: Int, builds: Builds, setter: Player) -> Round {
   claim show_new_jug.calls.size <= 1
 
   Console.print("\n======== Wall {number} ========")
-  opening = Round.open(wall.generate(seed, number), builds, setter)
+  opening = Round.open(wall.generate(seed, number), matchup, setter)
   if opening.new_jug is some(spot) { show_new_jug(spot) }
   opening.round
 }
@@ -89,7 +92,7 @@ fn play_wall(
 ) {
   // An undo goes back to the same wall, with the same climbers.
   claim before play_round(_, next, _, _, _) {
-    next.builds == old round.builds and next.wall == old round.wall
+    next.matchup == old round.matchup and next.wall == old round.wall
   }
 
   claim if succeeds {
@@ -119,7 +122,7 @@ fn play_wall(
         question,
         view,
         history.finished,
-        round.builds.rival_stamina,
+        round.matchup.rival_stamina,
       ) {
         :go_on => return
         :undo => if undo(edit round, edit rng, edit history) { break }
@@ -136,13 +139,13 @@ fn play_round(
   edit history: History,
 ) -> Ending {
   claim if succeeds {
-    round.builds == old round.builds and round.wall == old round.wall
+    round.matchup == old round.matchup and round.wall == old round.wall
   }
 
   // A round only ends when a climber has no way up to the other's hold, or no hold to set.
   claim if succeeds {
     match result {
-      :stuck => not can_climb(round.builds.of(round.setter), round.route)
+      :stuck => not can_climb(round.matchup.climber(round.setter), round.route)
         and round.challenges.last() is some(challenge)
         and challenge.setter != round.setter
       :no_hold_to_set => round.has_no_hold_to_set()
@@ -159,7 +162,7 @@ fn play_round(
     }
 
     turn = played else return :no_hold_to_set
-    show_turn(round.builds, turn)
+    show_turn(round.matchup, turn)
     if turn.answer is not :finished(_) { return :stuck }
   }
 }
@@ -169,7 +172,7 @@ spec fn is_outcome(played: Turn?, round: Round) -> Bool {
   turn = played else return round.has_no_hold_to_set()
   round.challenges.last() == turn.challenge
     and turn.challenge.setter != round.setter
-    and (turn.answer is :finished(_)) == can_climb(round.builds.of(round.setter), round.route)
+    and (turn.answer is :finished(_)) == can_climb(round.matchup.climber(round.setter), round.route)
 }
 
 fn human_turn(
@@ -179,7 +182,7 @@ fn human_turn(
   edit history: History,
 ) -> Turn? {
   claim if succeeds {
-    round.builds == old round.builds and round.wall == old round.wall
+    round.matchup == old round.matchup and round.wall == old round.wall
   }
 
   claim if succeeds { is_outcome(result, round) }
@@ -195,7 +198,7 @@ fn human_turn(
     Console.print(view)
 
     loop {
-      match prompt.ask(edit input, question, view, history.finished, round.builds.rival_stamina) {
+      match prompt.ask(edit input, question, view, history.finished, round.matchup.rival_stamina) {
         :other(name) if parse_spot(name) is some(spot) => {
           turn = round.set(spot) catch Refusal(refusal) {
             show_refusal(round, spot, refusal)
@@ -253,7 +256,7 @@ fn try_hold(round: Round, spot: Spot, edit history: History) {
 }
 
 fn computer_turn(edit round: Round, level: Level, edit rng: Rng) -> Turn? {
-  claim round.builds == old round.builds and round.wall == old round.wall
+  claim round.matchup == old round.matchup and round.wall == old round.wall
   claim is_outcome(result, round)
 
   choice = try computer.choose(round, level, edit rng)
@@ -261,35 +264,40 @@ fn computer_turn(edit round: Round, level: Level, edit rng: Rng) -> Turn? {
   round.set(choice.hold().spot) catch Refusal(_) { panic("the computer has just climbed this") }
 }
 
-fn show_turn(builds: Builds, turn: Turn) {
+fn show_turn(matchup: Matchup, turn: Turn) {
   hold = turn.challenge.hold().name()
-  you = "You ({builds.human.name})"
-  rival = "Your rival ({builds.computer.name})"
+  you = "You ({matchup.human.name})"
+  rival = "Your rival ({matchup.computer.name})"
   (challenge, answer) = match turn.challenge.setter {
     :human => ("{you} set {hold}, and climb it:", "{rival} tries to match it:")
     :computer => ("{rival} sets {hold}, and climbs it:", "{you} try to match it:")
   }
 
-  show_attempt("\n{challenge}", builds, turn.challenge.setter, :finished(turn.challenge.climb))
-  show_attempt(answer, builds, turn.challenge.setter.other(), turn.answer)
+  show_attempt("\n{challenge}", matchup, turn.challenge.setter, :finished(turn.challenge.climb))
+  show_attempt(answer, matchup, turn.challenge.setter.other(), turn.answer)
 }
 
-fn show_attempt(heading: Str, builds: Builds, player: Player, attempt: Attempt) {
+fn show_attempt(heading: Str, matchup: Matchup, player: Player, attempt: Attempt) {
   // A stamina that was chosen for the rival can't be told of as their build's.
-  is_chosen = player == :computer and builds.rival_stamina is not none
+  is_chosen = player == :computer and matchup.rival_stamina is not none
   name: Str? = if is_chosen { "your rival" } else { none }
   Console.print(heading)
   for line in story.tell(attempt, name) { Console.print(line) }
 }
 
 fn show_your_try(round: Round, spot: Spot, attempt: Attempt) {
-  show_attempt("You ({round.builds.human.name}) try {spot.name()}:", round.builds, :human, attempt)
+  show_attempt(
+    "You ({round.matchup.human.name}) try {spot.name()}:",
+    round.matchup,
+    :human,
+    attempt,
+  )
 }
 
 fn show_rivals_try(round: Round, spot: Spot, attempt: Attempt) {
   show_attempt(
-    "Your rival ({round.builds.computer.name}) tries {spot.name()}:",
-    round.builds,
+    "Your rival ({round.matchup.computer.name}) tries {spot.name()}:",
+    round.matchup,
     :computer,
     attempt,
   )

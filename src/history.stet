@@ -1,6 +1,7 @@
 // What a duel remembers, apart from the wall that's being played.
 import random { Rng }
-import ./round { Player, Round }
+import ./matchup { Player }
+import ./round { Round }
 import ./route { Route }
 import ./wall { Spot }
 
@@ -66,7 +67,7 @@ pub fn History.take_back(edit self, edit round: Round, edit rng: Rng) -> Spot {
     identical(self, old self) and identical(round, old round) and identical(rng, old rng)
   }
 
-  claim round.wall == old round.wall and round.builds == old round.builds
+  claim round.wall == old round.wall and round.matchup == old round.matchup
 
   // It's the player's turn again, with just the holds that came before their last.
   claim if succeeds {

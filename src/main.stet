@@ -6,8 +6,8 @@ import ./body { Build, Stamina }
 import ./computer { Level }
 import ./duel
 import ./help
+import ./matchup { Matchup }
 import ./prompt { Quit }
-import ./round { Builds }
 
 // A climbing duel. Add holds that you can reach, and hope that your rival can't.
 data Options {
@@ -21,7 +21,7 @@ Options is cli.Cli { level as "--level" }
 // A fresh seed is kept short, so that it's easy to type again.
 const fresh_seed_limit = 1_000_000
 
-fn choose_builds(edit input: io.Reader, rival_stamina: Stamina?, edit rng: Rng) -> Builds {
+fn choose_builds(edit input: io.Reader, rival_stamina: Stamina?, edit rng: Rng) -> Matchup {
   claim if succeeds {
     result.human != result.computer and result.rival_stamina == rival_stamina
   }
@@ -30,7 +30,7 @@ fn choose_builds(edit input: io.Reader, rival_stamina: Stamina?, edit rng: Rng) 
   others = Build.all.filter(build => build != human)
   suggestion = others[rng.below(others.size)]
   computer = prompt.ask_build(edit input, "your rival's", others, suggestion, rival_stamina)
-  Builds { human, computer, rival_stamina }
+  Matchup { human, computer, rival_stamina }
 }
 
 fn play(seed: Int, level: Level, rival_stamina: Stamina?) {
@@ -39,7 +39,7 @@ fn play(seed: Int, level: Level, rival_stamina: Stamina?) {
   claim never uses Clock
 
   // The duel is played with the stamina that was asked for.
-  claim before duel.play(_, _, builds, _, _) { builds.rival_stamina == rival_stamina }
+  claim before duel.play(_, _, matchup, _, _) { matchup.rival_stamina == rival_stamina }
 
   Console.print("MATCH MY REACH (seed {seed})")
   Console.print(
@@ -49,11 +49,11 @@ fn play(seed: Int, level: Level, rival_stamina: Stamina?) {
 
   // Walls are numbered from 1, so they don't share this stream.
   var input = io.stdin(), rng = random.stream(seed, 0)
-  builds = choose_builds(edit input, rival_stamina, edit rng)
+  matchup = choose_builds(edit input, rival_stamina, edit rng)
   Console.print(
-    "You're {builds.human.name}, and your rival is {builds.computer.name}. The first to {duel.walls_to_win} walls wins."
+    "You're {matchup.human.name}, and your rival is {matchup.computer.name}. The first to {duel.walls_to_win} walls wins."
   )
-  duel.play(edit input, seed, builds, level, edit rng)
+  duel.play(edit input, seed, matchup, level, edit rng)
 }
 
 fn main() -> u8 {

@@ -1,11 +1,11 @@
 import ./body { Build }
 import ./fixtures { at, hold, wall_of }
-import ./round { Builds }
+import ./matchup { Matchup }
 import ./wall { generate }
 
 test "the route, the options and the other holds each look different" {
   holds = [hold("e7", :sloper), hold("d8", :jug), hold("f8", :crimp), hold("k9", :jug)]
-  var round = Round(wall_of(holds), Builds { human: :tall, computer: :strong }, :computer)
+  var round = Round(wall_of(holds), Matchup { human: :tall, computer: :strong }, :computer)
   _ = round.set(at("e7"))
 
   picture = draw(round, round.options())
@@ -31,7 +31,7 @@ test "a row fits in 80 columns, even if all of its holds can be set" (seed: Int,
   longest_label = "  k20: {most_left} left"
 
   wall = generate(seed, number)
-  unmarked = draw(Round(wall, Builds { human: :tall, computer: :strong }, :human), [])
+  unmarked = draw(Round(wall, Matchup { human: :tall, computer: :strong }, :human), [])
   for index, line in unmarked.lines().first_items(20) {
     hold_count = wall.holds.count(in_row => in_row.spot.row == 20 - index)
     expect line.size + hold_count * longest_label.size <= 80

@@ -15,8 +15,8 @@ spec fn is_beaten_by(round: Round, spot: Spot, reply: Spot) -> Bool {
   hold = round.wall.holds.first_where(candidate => candidate.spot == spot) else return false
   is_winning_hold(
     round.wall,
-    round.builds.of(round.setter.other()),
-    round.builds.of(round.setter),
+    round.matchup.climber(round.setter.other()),
+    round.matchup.climber(round.setter),
     Route { holds: round.route.holds + [hold], chips: round.wall.chips },
     reply,
   )

@@ -1,7 +1,8 @@
 // One wall's worth of the duel: the climbers take turns to add a hold, until one of them can't go
 // on.
-import ./body { Build, Climber, Stamina, grip_effort }
+import ./body { Climber, grip_effort }
 import ./climb { Climb }
+import ./matchup { Matchup, Player }
 import ./route { Route }
 import ./rulebook { can_climb, may_follow, anyone_climbs_an_easy_opener }
 import ./search { Attempt, attempt }
@@ -9,27 +10,6 @@ import ./wall { Hold, Spot, Wall, differs_by_a_jug, first_easy_opener, has_easy_
 
 // A new hold is at most this far from the one before.
 pub const max_gap_cm: u8 = 125
-
-pub type Player = human | computer
-
-pub fn Player.other(self) -> Player {
-  if self is :human { :computer } else { :human }
-}
-
-// The computer has its build's stamina, unless the player chose another for it.
-pub data Builds { human: Build, computer: Build, rival_stamina: Stamina? = none }
-
-pub fn Builds.of(self, player: Player) -> Climber {
-  // The claims below use this function to say whose body a climb is in.
-  claim if player == :human { result.build == @human and result.stamina == @human.stamina }
-  claim if player == :computer {
-    result.build == @computer and result.stamina == (@rival_stamina else @computer.stamina)
-  }
-
-  if player is :human { return Climber(@human) }
-  stamina = @rival_stamina else return Climber(@computer)
-  Climber { build: @computer, stamina }
-}
 
 // A hold that counts, with its setter's own way up to it.
 pub type Challenge { pub readonly setter: Player, pub readonly climb: Climb }
@@ -47,7 +27,7 @@ pub type Refusal =
 
 pub type Round {
   pub readonly wall: Wall,
-  pub readonly builds: Builds,
+  pub readonly matchup: Matchup,
   pub readonly route: Route,
   pub readonly setter: Player,  // This is whose turn it is.
   pub readonly challenges: List<Challenge> = [],
@@ -55,14 +35,14 @@ pub type Round {
   // Every hold but the start was climbed by its setter, with only the holds that were on by then.
   claim @route.holds.size == @challenges.size + 1
   claim every i, challenge in @challenges {
-    challenge.climb.climber == @builds.of(challenge.setter)
+    challenge.climb.climber == @matchup.climber(challenge.setter)
       and challenge.climb.route.holds == @route.holds[..i + 2]
       and challenge.climb.route.chips == @route.chips
   }
   // Nobody is stumped by the first hold.
   claim if @challenges.first() is some(opener) {
-    can_climb(@builds.of(:human), opener.climb.route)
-      and can_climb(@builds.of(:computer), opener.climb.route)
+    can_climb(@matchup.climber(:human), opener.climb.route)
+      and can_climb(@matchup.climber(:computer), opener.climb.route)
   }
   // The route has only what's on this wall, and each hold is placed by the rules.
   claim @route.holds[0] == start_hold and @route.chips == @wall.chips
@@ -72,11 +52,11 @@ pub type Round {
   // So it has no more holds than the wall has rows.
   claim @route.holds.size <= @route.target().spot.row
 
-pub fn Round.new(wall: Wall, builds: Builds, setter: Player) -> Round {
-  claim result.wall == wall and result.builds == builds and result.setter == setter
+pub fn Round.new(wall: Wall, matchup: Matchup, setter: Player) -> Round {
+  claim result.wall == wall and result.matchup == matchup and result.setter == setter
   claim result.challenges.is_empty()
 
-  Round { wall, builds, route: Route(wall), setter }
+  Round { wall, matchup, route: Route(wall), setter }
 }
 
 // A wall's round before any hold is set, and the hold that was made a jug for it, if one was.
@@ -84,13 +64,13 @@ pub data Opening { round: Round, new_jug: Spot? }
 
 // Begins a wall. A rival with very little stamina may have no first hold that they can climb, which
 // would leave either climber with nothing to set. Only then is the wall changed.
-pub fn Round.open(wall: Wall, builds: Builds, setter: Player) -> Opening {
+pub fn Round.open(wall: Wall, matchup: Matchup, setter: Player) -> Opening {
   proved require has_easy_opener(wall.holds)
-  claim result.round.builds == builds and result.round.setter == setter
+  claim result.round.matchup == matchup and result.round.setter == setter
   claim result.round.challenges.is_empty() and not result.round.has_no_hold_to_set()
 
-  claim if not Round(wall, builds, setter).has_no_hold_to_set() { result.round.wall == wall }
-  claim if builds.rival_stamina is none or builds.of(:computer).stamina >= 4 {
+  claim if not Round(wall, matchup, setter).has_no_hold_to_set() { result.round.wall == wall }
+  claim if matchup.rival_stamina is none or matchup.climber(:computer).stamina >= 4 {
     result.round.wall == wall
   }
 
@@ -101,13 +81,13 @@ pub fn Round.open(wall: Wall, builds: Builds, setter: Player) -> Opening {
     result.round.wall == wall
   }
 
-  round = Round(wall, builds, setter)
+  round = Round(wall, matchup, setter)
   proof opener_has_a_hold(round)
   if round.has_an_option() { return Opening { round, new_jug: none } }
 
   var eased_wall = wall
   new_jug = eased_wall.make_opener_a_jug()
-  eased = Round(eased_wall, builds, setter)
+  eased = Round(eased_wall, matchup, setter)
   proof opener_has_a_hold(eased)
   Opening { round: eased, new_jug }
 }
@@ -115,7 +95,7 @@ pub fn Round.open(wall: Wall, builds: Builds, setter: Player) -> Opening {
 // Whatever their builds, both climbers can climb an easy opener if the computer has the stamina for
 // its grip, so either can set it.
 proof fn opener_has_a_hold(round: Round) {
-  spec rival = round.builds.of(:computer)
+  spec rival = round.matchup.climber(:computer)
 
   require round.challenges.is_empty()
 
@@ -127,7 +107,7 @@ proof fn opener_has_a_hold(round: Round) {
   if first_easy_opener(round.wall.holds) is some(opener)
       and grip_effort(rival.build, opener.grip) <= rival.stamina {
     route = Route { holds: round.route.holds + [opener], chips: round.wall.chips }
-    anyone_climbs_an_easy_opener(round.builds.of(:human), route)
+    anyone_climbs_an_easy_opener(round.matchup.climber(:human), route)
     anyone_climbs_an_easy_opener(rival, route)  // A first hold needs both.
   }
 }
@@ -143,7 +123,7 @@ fn Round.misplacement(self, spot: Spot) -> Refusal? {
 // wall's holds.
 pub spec fn Round.is_fair(self, challenge: Challenge) -> Bool {
   challenge.setter == @setter
-    and challenge.climb.climber == @builds.of(@setter)
+    and challenge.climb.climber == @matchup.climber(@setter)
     and challenge.climb.route.holds == @route.holds + [challenge.hold()]
     and challenge.climb.route.chips == @route.chips
     and @wall.holds.first_where(hold => hold.spot == challenge.hold().spot) == challenge.hold()
@@ -158,10 +138,10 @@ pub spec fn can_add(wall: Wall, climber: Climber, route: Route, spot: Spot) -> B
 
 // The setter can add it, and if it's the wall's first hold, so can the other climber.
 pub spec fn Round.can_set(self, spot: Spot) -> Bool {
-  can_add(@wall, @builds.of(@setter), @route, spot)
+  can_add(@wall, @matchup.climber(@setter), @route, spot)
     and if @route.holds.size == 1 {
-      can_add(@wall, @builds.of(:human), @route, spot)
-        and can_add(@wall, @builds.of(:computer), @route, spot)
+      can_add(@wall, @matchup.climber(:human), @route, spot)
+        and can_add(@wall, @matchup.climber(:computer), @route, spot)
     }
 }
 
@@ -177,10 +157,10 @@ pub fn Round.try_out(self, spot: Spot) -> Challenge {
   hold = @wall.hold_at(spot) else fail Refusal.no_hold
   if @misplacement(spot) is some(refusal) { fail refusal }
 
-  tried = attempt(@builds.of(@setter), @route.with_hold(hold))
+  tried = attempt(@matchup.climber(@setter), @route.with_hold(hold))
   :finished(climb) = tried else fail Refusal.not_climbed(tried)
   if @challenges.is_empty() {
-    answer = attempt(@builds.of(@setter.other()), climb.route)
+    answer = attempt(@matchup.climber(@setter.other()), climb.route)
     if answer is not :finished(_) { fail Refusal.not_matched(answer) }
   }
 
@@ -239,7 +219,7 @@ pub fn Round.after(take self, challenge: Challenge) -> Round {
 // The round as it was before the challenge at this index was set.
 pub fn Round.before(take self, index: Size) -> Round {
   require index < @challenges.size
-  claim result.wall == @wall and result.builds == @builds
+  claim result.wall == @wall and result.matchup == @matchup
   claim result.challenges == @challenges[..index] and result.setter == @challenges[index].setter
 
   Round {
@@ -262,16 +242,16 @@ pub fn Round.set(edit self, spot: Spot) -> Turn {
       and result.challenge.setter == old @setter
       and @route.target().spot == spot
       and @setter != old @setter
-      and @builds == old @builds
+      and @matchup == old @matchup
       and @wall == old @wall
   }
 
-  claim if succeeds { result.answer.is_by(@builds.of(@setter), @route) }
+  claim if succeeds { result.answer.is_by(@matchup.climber(@setter), @route) }
   claim if succeeds and result.answer is :finished(climb) { climb.is_finished() }
 
   // The other climber matches it if there's any way that they can.
   claim if succeeds {
-    (result.answer is :finished(_)) == can_climb(@builds.of(@setter), @route)
+    (result.answer is :finished(_)) == can_climb(@matchup.climber(@setter), @route)
   }
 
   // A hold that's said to win does end the round, and no other does.
@@ -281,7 +261,7 @@ pub fn Round.set(edit self, spot: Spot) -> Turn {
 
   challenge = @try_out(spot)
   self = @after(challenge)
-  Turn { challenge, answer: attempt(@builds.of(@setter), @route) }
+  Turn { challenge, answer: attempt(@matchup.climber(@setter), @route) }
 }
 
 // The setter can add the hold, and it tops out, stumps the other climber or leaves them no hold to
@@ -302,7 +282,7 @@ pub spec fn is_winning_hold(
 }
 
 pub spec fn Round.is_won_by(self, spot: Spot) -> Bool {
-  is_winning_hold(@wall, @builds.of(@setter), @builds.of(@setter.other()), @route, spot)
+  is_winning_hold(@wall, @matchup.climber(@setter), @matchup.climber(@setter.other()), @route, spot)
 }
 
 // What setting a hold would lead to.
