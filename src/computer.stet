@@ -1,7 +1,7 @@
 // How the computer chooses a hold.
 import random { Rng }
-import ./round { Challenge, Round, can_add }
-import ./rulebook { can_climb, may_follow }
+import ./round { Challenge, Round }
+import ./rulebook { can_add, can_climb, may_follow }
 import ./search { attempt }
 import ./wall { Spot }
 

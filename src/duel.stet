@@ -4,7 +4,9 @@ import random { Rng }
 import ./computer { Level }
 import ./history { History, UndoRefusal }
 import ./matchup { Matchup, Player }
+import ./opening { Opening }
 import ./picture
+import ./preview { Preview }
 import ./prompt
 import ./round { Refusal, Round, Turn, max_gap_cm }
 import ./rulebook { can_climb }
@@ -69,7 +71,7 @@ fn open_wall(seed: Int, number: Int, matchup: Matchup, setter: Player) -> Round 
   claim show_new_jug.calls.size <= 1
 
   Console.print("\n======== Wall {number} ========")
-  opening = Round.open(wall.generate(seed, number), matchup, setter)
+  opening = Opening(wall.generate(seed, number), matchup, setter)
   if opening.new_jug is some(spot) { show_new_jug(spot) }
   opening.round
 }
@@ -237,7 +239,7 @@ fn undo(edit round: Round, edit rng: Rng, edit history: History) -> Bool {
 }
 
 fn try_hold(round: Round, spot: Spot, edit history: History) {
-  preview = round.preview(spot) catch Refusal(refusal) {
+  preview = Preview(round, spot) catch Refusal(refusal) {
     show_refusal(round, spot, refusal)
     return
   }

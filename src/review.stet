@@ -1,8 +1,10 @@
 // Goes back over the player's turns on a wall, and says what each of their options would have led
 // to.
 import parallel
-import ./round { Refusal, Round, is_winning_hold }
+import ./preview { Preview }
+import ./round { Refusal, Round }
 import ./route { Route }
+import ./rulebook { is_winning_hold }
 import ./wall { Spot }
 
 // A hold that loses comes with the first of the other climber's holds that would then win.
@@ -49,7 +51,7 @@ fn rate(round: Round, spot: Spot) -> Rating? {
   claim (result is not none) == round.can_set(spot)
   claim if result is some(rating) { rating.spot == spot and is_true(round, rating) }
 
-  preview = round.preview(spot) catch Refusal(_) { return none }
+  preview = Preview(round, spot) catch Refusal(_) { return none }
   if preview.is_win { return Rating { spot, outlook: :wins } }
   reply = first_win(preview.next) else return Rating { spot, outlook: :safe }
   Rating { spot, outlook: :loses(reply) }
@@ -62,7 +64,7 @@ fn first_win(round: Round) -> Spot? {
   }
 
   for hold in round.wall.holds {
-    preview = round.preview(hold.spot) catch Refusal(_) { continue }
+    preview = Preview(round, hold.spot) catch Refusal(_) { continue }
     if preview.is_win { return hold.spot }
   }
 

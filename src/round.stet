@@ -1,12 +1,11 @@
 // One wall's worth of the duel: the climbers take turns to add a hold, until one of them can't go
 // on.
-import ./body { Climber, grip_effort }
 import ./climb { Climb }
 import ./matchup { Matchup, Player }
 import ./route { Route }
-import ./rulebook { can_climb, may_follow, anyone_climbs_an_easy_opener }
+import ./rulebook { can_add, can_climb, is_winning_hold, may_follow }
 import ./search { Attempt, attempt }
-import ./wall { Hold, Spot, Wall, differs_by_a_jug, first_easy_opener, has_easy_opener, start_hold }
+import ./wall { Hold, Spot, Wall, start_hold }
 
 // A new hold is at most this far from the one before.
 pub const max_gap_cm: u8 = 125
@@ -59,59 +58,6 @@ pub fn Round.new(wall: Wall, matchup: Matchup, setter: Player) -> Round {
   Round { wall, matchup, route: Route(wall), setter }
 }
 
-// A wall's round before any hold is set, and the hold that was made a jug for it, if one was.
-pub data Opening { round: Round, new_jug: Spot? }
-
-// Begins a wall. A rival with very little stamina may have no first hold that they can climb, which
-// would leave either climber with nothing to set. Only then is the wall changed.
-pub fn Round.open(wall: Wall, matchup: Matchup, setter: Player) -> Opening {
-  proved require has_easy_opener(wall.holds)
-  claim result.round.matchup == matchup and result.round.setter == setter
-  claim result.round.challenges.is_empty() and not result.round.has_no_hold_to_set()
-
-  claim if not Round(wall, matchup, setter).has_no_hold_to_set() { result.round.wall == wall }
-  claim if matchup.rival_stamina is none or matchup.climber(:computer).stamina >= 4 {
-    result.round.wall == wall
-  }
-
-  // The one hold that has changed is named, and none is named if none has.
-  claim if result.new_jug is some(spot) {
-    differs_by_a_jug(wall, result.round.wall, spot)
-  } else {
-    result.round.wall == wall
-  }
-
-  round = Round(wall, matchup, setter)
-  proof opener_has_a_hold(round)
-  if round.has_an_option() { return Opening { round, new_jug: none } }
-
-  var eased_wall = wall
-  new_jug = eased_wall.make_opener_a_jug()
-  eased = Round(eased_wall, matchup, setter)
-  proof opener_has_a_hold(eased)
-  Opening { round: eased, new_jug }
-}
-
-// Whatever their builds, both climbers can climb an easy opener if the computer has the stamina for
-// its grip, so either can set it.
-proof fn opener_has_a_hold(round: Round) {
-  spec rival = round.matchup.climber(:computer)
-
-  require round.challenges.is_empty()
-
-  claim if first_easy_opener(round.wall.holds) is some(easy)
-      and grip_effort(rival.build, easy.grip) <= rival.stamina {
-    not round.has_no_hold_to_set()
-  }
-
-  if first_easy_opener(round.wall.holds) is some(opener)
-      and grip_effort(rival.build, opener.grip) <= rival.stamina {
-    route = Route { holds: round.route.holds + [opener], chips: round.wall.chips }
-    anyone_climbs_an_easy_opener(round.matchup.climber(:human), route)
-    anyone_climbs_an_easy_opener(rival, route)  // A first hold needs both.
-  }
-}
-
 fn Round.misplacement(self, spot: Spot) -> Refusal? {
   last = @route.target().spot
   if spot.row <= last.row { return :not_higher }
@@ -127,13 +73,6 @@ pub spec fn Round.is_fair(self, challenge: Challenge) -> Bool {
     and challenge.climb.route.holds == @route.holds + [challenge.hold()]
     and challenge.climb.route.chips == @route.chips
     and @wall.holds.first_where(hold => hold.spot == challenge.hold().spot) == challenge.hold()
-}
-
-// The wall has a hold there that may come next on the route, and the climber has a way up to it.
-pub spec fn can_add(wall: Wall, climber: Climber, route: Route, spot: Spot) -> Bool {
-  hold = wall.holds.first_where(candidate => candidate.spot == spot) else return false
-  may_follow(route.holds[route.holds.size - 1].spot, spot)
-    and can_climb(climber, Route { holds: route.holds + [hold], chips: wall.chips })
 }
 
 // The setter can add it, and if it's the wall's first hold, so can the other climber.
@@ -264,37 +203,6 @@ pub fn Round.set(edit self, spot: Spot) -> Turn {
   Turn { challenge, answer: attempt(@matchup.climber(@setter), @route) }
 }
 
-// The setter can add the hold, and it tops out, stumps the other climber or leaves them no hold to
-// set.
-pub spec fn is_winning_hold(
-  wall: Wall,
-  setter: Climber,
-  other: Climber,
-  route: Route,
-  spot: Spot,
-) -> Bool {
-  hold = wall.holds.first_where(candidate => candidate.spot == spot) else return false
-  longer = Route { holds: route.holds + [hold], chips: wall.chips }
-  can_add(wall, setter, route, spot)
-    and (spot.row == 20
-      or not can_climb(other, longer)
-      or every next: Spot { not can_add(wall, other, longer, next) })
-}
-
 pub spec fn Round.is_won_by(self, spot: Spot) -> Bool {
   is_winning_hold(@wall, @matchup.climber(@setter), @matchup.climber(@setter.other()), @route, spot)
-}
-
-// What setting a hold would lead to.
-pub data Preview { turn: Turn, next: Round, is_win: Bool }
-
-// Sets the hold on a copy of the round.
-pub fn Round.preview(self, spot: Spot) -> Preview {
-  claim succeeds == @can_set(spot)
-  claim if succeeds { result.is_win == @is_won_by(spot) }
-
-  var next = self
-  turn = next.set(spot)
-  is_win = turn.answer is not :finished(_) or not next.has_an_option()
-  Preview { turn, next, is_win }
 }

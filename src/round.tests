@@ -1,9 +1,8 @@
-import /test/pairs { builds_for }
-import ./body { Build }
+import ./body { Climber }
 import ./fixtures { at, hold, wall_of }
 import ./wall { generate }
 
-const tall_and_springy = Matchup { human: :tall, computer: :springy }
+pub const tall_and_springy = Matchup { human: :tall, computer: :springy }
 
 // From the start's chips, only a tall climber reaches f9, and only a springy one swings to f11.
 const small_wall = wall_of([
@@ -56,7 +55,7 @@ test "a new hold is above the last, and near it" {
   expect round.set(at("f12")) fails :too_far
 }
 
-fn option_names(round: Round) -> List<Text> {
+pub fn option_names(round: Round) -> List<Text> {
   round.options().map(option => option.hold().spot.name())
 }
 
@@ -81,52 +80,11 @@ test "a hold on the top row is an option, and leaves none after it" {
   expect round.options().is_empty()
 }
 
-test "whoever sets first has a hold to set" (
-  matchup: Matchup,
-  setter: Player,
-  seed: Int,
-  number: Int,
-) {
-  wall = generate(seed, number)
-  round = Round.open(wall, matchup, setter).round
-  expect not round.options().is_empty()
-  if matchup.climber(:computer).stamina >= 4 {
-    expect round.wall == wall and round.options().any(option => option.hold().spot.row == 7)
-  }
-}
-
 test "the rival's stamina is theirs alone" {
   var round = Round(small_wall, Matchup { ..tall_and_springy, rival_stamina: 3 }, :human)
   turn = round.set(at("c7"))
   expect turn.challenge.climb.stamina() == 7
   expect turn.answer is :finished(climb) and climb.stamina() == 0
-}
-
-test "a wall gets a jug only if the rival is too tired for every first hold" {
-  others = [hold("c7", :crimp), hold("g7", :sloper), hold("f12", :crimp)]
-  wall = wall_of([hold("e7", :crimp)] + others)
-  setter = each(Player.all)
-
-  left_alone = Round.open(wall, Matchup { ..tall_and_springy, rival_stamina: 2 }, setter)
-  expect left_alone.round.wall == wall and left_alone.new_jug is none
-  expect option_names(left_alone.round) == ["g7"]
-
-  eased = Round.open(wall, Matchup { ..tall_and_springy, rival_stamina: 1 }, setter)
-  expect eased.round.wall == wall_of([hold("e7", :jug)] + others) and eased.new_jug == at("e7")
-  expect option_names(eased.round) == ["e7"]
-}
-
-test "real walls can be opened against a rival with 1 stamina, and a few need the jug" {
-  var eased = 0
-  for seed in 0..200 {
-    wall = generate(seed, 1)
-    round =
-      Round.open(wall, Matchup { human: :bendy, computer: :tall, rival_stamina: 1 }, :human).round
-    expect round.has_an_option()
-    if round.wall != wall { eased += 1 }
-  }
-
-  expect 0 < eased < 20
 }
 
 test "a round can be wound back to each of its turns" (
@@ -142,19 +100,4 @@ test "a round can be wound back to each of its turns" (
   }
 
   for index, was in earlier { expect round.before(index) == was }
-}
-
-test "a first hold beats a tired rival about as often as README.md says" {
-  set_time_limit(120s)
-  (stamina, percent) = each((1, 76), (4, 29), (7, 3))
-  var winnable = 0
-  for seed in 0..120 {
-    (human, computer) = builds_for(seed)
-    matchup = Matchup { human, computer, rival_stamina: stamina }
-    round = Round.open(generate(seed, 1), matchup, :human).round
-    if round.options().any(option => round.preview(option.hold().spot).is_win) { winnable += 1 }
-  }
-
-  // On so few walls, chance moves the share by about 4 points.
-  expect (100 * winnable / 120 - percent).abs() <= 8
 }

@@ -2,7 +2,7 @@
 // code that applies them, so that one slip can't change both.
 import ./body { Build, Climber, Move, Pose, grip_effort, start_pose, swing_effort }
 import ./route { Route }
-import ./wall { Spot }
+import ./wall { Spot, Wall }
 
 // A build's row of README.md's table.
 spec fn numbers(build: Build) -> [u8] {
@@ -163,6 +163,30 @@ pub spec fn can_climb(climber: Climber, route: Route) -> Bool {
   any way: List<Move> {
     is_way_up(climber.build, route, way) and total_price(climber.build, way) <= climber.stamina
   }
+}
+
+// The wall has a hold there that may come next on the route, and the climber has a way up to it.
+pub spec fn can_add(wall: Wall, climber: Climber, route: Route, spot: Spot) -> Bool {
+  hold = wall.holds.first_where(candidate => candidate.spot == spot) else return false
+  may_follow(route.holds[route.holds.size - 1].spot, spot)
+    and can_climb(climber, Route { holds: route.holds + [hold], chips: wall.chips })
+}
+
+// The setter can add the hold, and it tops out, stumps the other climber or leaves them no hold to
+// set.
+pub spec fn is_winning_hold(
+  wall: Wall,
+  setter: Climber,
+  other: Climber,
+  route: Route,
+  spot: Spot,
+) -> Bool {
+  hold = wall.holds.first_where(candidate => candidate.spot == spot) else return false
+  longer = Route { holds: route.holds + [hold], chips: wall.chips }
+  can_add(wall, setter, route, spot)
+    and (spot.row == 20
+      or not can_climb(other, longer)
+      or every next: Spot { not can_add(wall, other, longer, next) })
 }
 
 // These are the first moves of a way up that takes this much stamina in all.

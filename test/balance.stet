@@ -3,7 +3,9 @@ import parallel
 import random
 import /src/body { Build }
 import /src/matchup { Matchup }
-import /src/round { Refusal, Round }
+import /src/opening { Opening }
+import /src/preview { Preview }
+import /src/round { Refusal }
 import /src/wall
 import ./pairs { builds_for }
 
@@ -13,11 +15,11 @@ const wall_count = 1200
 // Both climbers take a win if they have one, and otherwise choose at random.
 fn winning_build(seed: Size) -> Build {
   (human, computer) = builds_for(seed)
-  var round = Round.open(wall.generate(seed, 1), Matchup { human, computer }, :human).round
+  var round = Opening(wall.generate(seed, 1), Matchup { human, computer }, :human).round
   var rng = random.stream(seed, 0)
   loop {
     previews = round.options().map(option => {
-      round.preview(option.hold().spot) catch Refusal(_) { panic("it's an option") }
+      Preview(round, option.hold().spot) catch Refusal(_) { panic("it's an option") }
     })
 
     if previews.any(preview => preview.is_win) { return round.matchup.climber(round.setter).build }
