@@ -16,7 +16,7 @@ import ./wall { Spot, differs_by_a_jug, parse_spot }
 
 pub const walls_to_win = 3
 
-// How a round ended. Whoever would have set next has lost it.
+// How the loser lost a round.
 type Ending = stuck | no_hold_to_set
 
 pub fn play(edit input: io.Reader, seed: Int, matchup: Matchup, level: Level, edit rng: Rng) {
@@ -38,7 +38,7 @@ pub fn play(edit input: io.Reader, seed: Int, matchup: Matchup, level: Level, ed
   // The player sets first on wall 1. After that, the last wall's loser does.
   claim before play_wall(_, next, _, _, _) {
     if verdict called {
-      last verdict(ended, _) returned _ and next.setter == ended.setter
+      last verdict(ended, _) returned _ and next.setter == ended.loser()
     } else {
       next.setter == :human
     }
@@ -47,7 +47,7 @@ pub fn play(edit input: io.Reader, seed: Int, matchup: Matchup, level: Level, ed
   var history = History(rng), first_setter = Player.human
   while duel_winner(history) is none {
     invariant if verdict called {
-      last verdict(ended, _) returned _ and first_setter == ended.setter
+      last verdict(ended, _) returned _ and first_setter == ended.loser()
     } else {
       first_setter == :human
     }
@@ -55,7 +55,7 @@ pub fn play(edit input: io.Reader, seed: Int, matchup: Matchup, level: Level, ed
     history.begin_wall()
     var round = open_wall(seed, history.wall_number, matchup, first_setter)
     play_wall(edit input, edit round, level, edit rng, edit history)
-    first_setter = round.setter
+    first_setter = round.loser()
   }
 }
 
@@ -98,7 +98,7 @@ fn play_wall(
   }
 
   claim if succeeds {
-    last verdict(ended, _) returned _ and ended.setter == round.setter
+    last verdict(ended, _) returned _ and ended.loser() == round.loser()
   }
 
   loop {
@@ -108,7 +108,7 @@ fn play_wall(
     view = "\n{picture.draw(round, [])}\n"
     Console.print("{view}\n{verdict(round, ending)}")
     Console.print("Score: you {history.wins(:human)}, rival {history.wins(:computer)}.")
-    if round.setter == :human { Console.print("Type review to see what you could have set.") }
+    if round.loser() == :human { Console.print("Type review to see what you could have set.") }
 
     var question = "Press Enter for wall {history.wall_number + 1}."
     if duel_winner(history) is some(winner) {
@@ -328,7 +328,7 @@ fn show_refusal(round: Round, spot: Spot, refusal: Refusal) {
 fn verdict(round: Round, ending: Ending) -> Text {
   last = round.route.target().spot
   is_at_top = last.is_at_top()
-  match (round.setter, ending) {
+  match (round.loser(), ending) {
     (:human, :stuck) => "You can't match {last.name()}. Your rival takes the wall."
     (:computer, :stuck) => "Your rival can't match {last.name()}. You take the wall!"
     (:human, :no_hold_to_set) if is_at_top => "Your rival topped out first, and takes the wall."

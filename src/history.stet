@@ -38,9 +38,8 @@ pub fn History.note_hold(edit self, rng: Rng) { @rng_at_last_hold = rng }
 
 pub fn History.finish_wall(edit self, round: Round) { @finished.push(round) }
 
-// Whoever would have set next has lost a wall.
 pub fn History.wins(self, player: Player) -> Int {
-  @finished.count(round => round.setter != player)
+  @finished.count(round => round.loser() != player)
 }
 
 pub fn History.tries_left(self) -> Int { tries_per_wall - @tried.size }

@@ -58,6 +58,14 @@ pub fn Round.new(wall: Wall, matchup: Matchup, setter: Player) -> Round {
   Round { wall, matchup, route: Route(wall), setter }
 }
 
+// Once a round has ended, whoever would have set next has lost it. They're stuck on the other's
+// hold, or have none to set.
+pub fn Round.loser(self) -> Player {
+  claim result == @setter  // The claims about who opens the next wall rely on this.
+
+  @setter
+}
+
 fn Round.misplacement(self, spot: Spot) -> Refusal? {
   last = @route.target().spot
   if spot.row <= last.row { return :not_higher }
@@ -88,8 +96,8 @@ pub spec fn Round.has_no_hold_to_set(self) -> Bool {
   every spot: Spot { not @can_set(spot) }
 }
 
-// Has the setter try a hold, without adding it.
-pub fn Round.try_out(self, spot: Spot) -> Challenge {
+// Has the setter climb to a hold, and fails if it wouldn't count. The hold isn't added.
+pub fn Round.challenge_at(self, spot: Spot) -> Challenge {
   claim if succeeds { @is_fair(result) and result.hold().spot == spot }
   claim succeeds == @can_set(spot)
 
@@ -125,7 +133,7 @@ pub fn Round.options(self) -> List<Challenge> {
       }
     }
 
-    options.push(@try_out(hold.spot) catch Refusal(_) { continue })
+    options.push(@challenge_at(hold.spot) catch Refusal(_) { continue })
   }
 
   options
@@ -136,7 +144,7 @@ pub fn Round.has_an_option(self) -> Bool {
   claim result == not @has_no_hold_to_set()
 
   for hold in @wall.holds {
-    _ = @try_out(hold.spot) catch Refusal(_) { continue }
+    _ = @challenge_at(hold.spot) catch Refusal(_) { continue }
     return true
   }
 
@@ -198,7 +206,7 @@ pub fn Round.set(edit self, spot: Spot) -> Turn {
     (old self).is_won_by(spot) == (result.answer is not :finished(_) or @has_no_hold_to_set())
   }
 
-  challenge = @try_out(spot)
+  challenge = @challenge_at(spot)
   self = @after(challenge)
   Turn { challenge, answer: attempt(@matchup.climber(@setter), @route) }
 }
