@@ -2,7 +2,7 @@
 // code that applies them, so that one slip can't change both.
 import ./body { Build, Climber, Move, Pose, grip_effort, start_pose, swing_effort }
 import ./route { Route }
-import ./wall { Spot, Wall }
+import ./wall { Spot, Wall, is_d7_to_h7 }
 
 // A build's row of README.md's table.
 spec fn numbers(build: Build) -> [u8] {
@@ -201,7 +201,7 @@ pub spec fn begins_a_way_up(build: Build, route: Route, moves: [Move], total: In
 pub proof fn anyone_climbs_an_easy_opener(climber: Climber, route: Route) {
   spec opener = route.holds[route.holds.size - 1]
 
-  require opener.spot.row == 7 and 3 <= opener.spot.column <= 7
+  require is_d7_to_h7(opener.spot)
   require grip_effort(climber.build, opener.grip) <= climber.stamina
 
   claim can_climb(climber, route)

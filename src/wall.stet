@@ -69,16 +69,24 @@ pub fn parse_spot(name: Str) -> Spot? {
 
 pub fn Wall.hold_at(self, spot: Spot) -> Hold? { @holds.first_where(hold => hold.spot == spot) }
 
-// Each wall has a hold this close to the start, so that nobody loses before their first move.
-fn is_easy_opener(spot: Spot) -> Bool { spot.is_within(60, start_hold.spot) }
+// Each wall has an easy opener: a hold in the row above the start, which every build reaches in one
+// move. So whoever opens the wall has a hold to set, unless the rival is too tired for its grip.
+// Then it may have to become a jug.
+fn is_easy_opener(spot: Spot) -> Bool {
+  claim result == is_d7_to_h7(spot)
 
-// There's a hold in the row above the start, at most two columns to either side.
+  spot.row == start_hold.spot.row + 1 and spot.is_within(60, start_hold.spot)
+}
+
+// This is where the claims say that an easy opener is.
+pub spec fn is_d7_to_h7(spot: Spot) -> Bool { spot.row == 7 and 3 <= spot.column <= 7 }
+
 pub spec fn has_easy_opener(holds: [Hold]) -> Bool {
-  any hold in holds { hold.spot.row == 7 and 3 <= hold.spot.column <= 7 }
+  any hold in holds { is_d7_to_h7(hold.spot) }
 }
 
 pub spec fn first_easy_opener(holds: [Hold]) -> Hold? {
-  holds.first_where(hold => hold.spot.row == 7 and 3 <= hold.spot.column <= 7)
+  holds.first_where(hold => is_d7_to_h7(hold.spot))
 }
 
 // The walls differ by just the hold at this spot, which has become a jug.
@@ -99,8 +107,8 @@ pub fn Wall.make_opener_a_jug(edit self) -> Spot {
   claim first_easy_opener(@holds) is some(opener) and opener.grip == :jug
   claim self == old self or differs_by_a_jug(old self, self, result)
 
-  index = @holds.find_where(hold => hold.spot.row == 7 and is_easy_opener(hold.spot))
-    else panic("every wall has an easy opener")
+  index =
+    @holds.find_where(hold => is_easy_opener(hold.spot)) else panic("every wall has an easy opener")
   @holds[index].grip = :jug
   @holds[index].spot
 }
@@ -128,7 +136,7 @@ pub fn generate(seed: Int, number: Int) -> Wall {
     if row > start_hold.spot.row {
       for placed in 0..holds_per_row {
         invariant if row == 7 and placed == 0 {
-          free.size > 0 and free[0].row == 7 and 3 <= free[0].column <= 7
+          free.size > 0 and is_d7_to_h7(free[0])
         } else {
           has_easy_opener(wall.holds)
         }

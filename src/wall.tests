@@ -21,11 +21,11 @@ test "another seed gives another wall" (seed: Int, other: Int) {
 }
 
 test "every wall has an easy opener just above the start" (seed: Int, number: Int) {
-  expect generate(seed, number).holds.any(hold => hold.spot.row == 7 and is_easy_opener(hold.spot))
+  expect generate(seed, number).holds.any(hold => is_easy_opener(hold.spot))
 }
 
 test "every build gets to every easy opener in one move, with only the start's chips" {
-  spot = Spot { column: each(0..column_count), row: 7 }
+  spot = Spot { column: each(0..column_count), row: each(1..=row_count) }
   if not is_easy_opener(spot) { return }
 
   route = route_of([Hold { spot, grip: each(Grip.all) }])
