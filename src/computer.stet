@@ -59,19 +59,30 @@ pub fn choose(round: Round, level: Level, edit rng: Rng) -> Challenge? {
   options.max_by(option => advantage(round, level, option))
 }
 
-// A hold that tops out or stumps the other climber comes first, then one that it sees they can't
-// add to, and then one that tires them more than its setter.
-fn advantage(round: Round, level: Level, option: Challenge) -> (Bool, Bool, Int) {
+// What the computer sees in an option. Advantages are compared a field at a time, in this order.
+data Advantage {
+  wins_outright: Bool = false,  // It tops out, or stumps the other climber.
+  is_dead_end: Bool = false,    // The computer looked ahead, and they couldn't add to it.
+  stamina_lead: Int = 0,        // It tires them this much more than its setter.
+}
+
+Advantage is Ordered
+
+fn advantage(round: Round, level: Level, option: Challenge) -> Advantage {
   proved require round.is_fair(option) and round.can_set(option.hold().spot)
-  claim result.0 == wins_outright(round, option)
-  claim if not result.0 { result.1 == (level == :hard and is_dead_end(round, option)) }
+  claim result.wins_outright == wins_outright(round, option)
+  claim if not result.wins_outright {
+    result.is_dead_end == (level == :hard and is_dead_end(round, option))
+  }
 
   spot = option.hold().spot
-  if spot.is_at_top() { return (true, false, 0) }
+  if spot.is_at_top() { return Advantage { wins_outright: true } }
   prove may_follow(spot, Spot { ..spot, row: spot.row + 1 })  // So only stumping can win outright.
 
   :finished(answer) = attempt(round.matchup.climber(round.setter.other()), option.climb.route)
-    else return (true, false, 0)
-  lead = option.climb.stamina() - answer.stamina()
-  (false, level.looks_ahead and not round.after(option).has_an_option(), lead)
+    else return Advantage { wins_outright: true }
+  Advantage {
+    is_dead_end: level.looks_ahead and not round.after(option).has_an_option(),
+    stamina_lead: option.climb.stamina() - answer.stamina(),
+  }
 }
