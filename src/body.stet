@@ -8,9 +8,8 @@ import ./wall { Grip, Hold, Spot, bolt_spacing_cm, left_start_chip, right_start_
 // - tuck: the least that each foot stays below each hand
 // - swing: the most that either hand travels in a swing
 //
-// The builds aren't quite even. Bendy wins about 46% of its walls if both climbers take any win and
-// otherwise choose at random, and about 57% if both choose as hard does. test/balance.stet measures
-// the first of those.
+// test/balance.stet checks that each build wins from 40% to 60% of its walls, if both climbers take
+// any win and otherwise choose at random.
 pub table Build | span: u8 | reach: u8 | stride: u8 | tuck: u8 | swing: u8 | stamina: u8 {
   tall          | 200      | 230       | 150        | 100      | 100       | 10
   springy       | 175      | 200       | 135        | 75       | 150       | 10
