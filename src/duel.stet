@@ -1,5 +1,4 @@
 // Plays the duel at the terminal, a wall at a time.
-import io
 import random { Rng }
 import ./computer { Level }
 import ./history { History, UndoRefusal }
@@ -7,7 +6,8 @@ import ./matchup { Matchup, Player }
 import ./opening { Opening }
 import ./picture
 import ./preview { Preview }
-import ./prompt
+import ./prompt { Prompt, not_your_turn }
+import ./review
 import ./round { Refusal, Round, Turn, max_gap_cm }
 import ./rulebook { can_climb }
 import ./search { Attempt }
@@ -19,7 +19,7 @@ pub const walls_to_win = 3
 // How the loser lost a round.
 type Ending = stuck | no_hold_to_set
 
-pub fn play(edit input: io.Reader, seed: Int, matchup: Matchup, level: Level, edit rng: Rng) {
+pub fn play(edit prompt: Prompt, seed: Int, matchup: Matchup, level: Level, edit rng: Rng) {
   claim before play_wall(_, next, _, _, _) {
     next.matchup == matchup and next.challenges.is_empty()
   }
@@ -54,7 +54,7 @@ pub fn play(edit input: io.Reader, seed: Int, matchup: Matchup, level: Level, ed
 
     history.begin_wall()
     var round = open_wall(seed, history.wall_number, matchup, first_setter)
-    play_wall(edit input, edit round, level, edit rng, edit history)
+    play_wall(edit prompt, edit round, level, edit rng, edit history)
     first_setter = round.loser()
   }
 }
@@ -86,7 +86,7 @@ fn duel_winner(history: History) -> Player? {
 
 // Plays until the wall has ended, and the player lets its result stand.
 fn play_wall(
-  edit input: io.Reader,
+  edit prompt: Prompt,
   edit round: Round,
   level: Level,
   edit rng: Rng,
@@ -102,11 +102,11 @@ fn play_wall(
   }
 
   loop {
-    ending = play_round(edit input, edit round, level, edit rng, edit history)
+    ending = play_round(edit prompt, edit round, level, edit rng, edit history)
     history.finish_wall(round)
 
-    view = "\n{picture.draw(round, [])}\n"
-    Console.print("{view}\n{verdict(round, ending)}")
+    prompt.show_wall("\n{picture.draw(round, [])}\n")
+    Console.print(verdict(round, ending))
     Console.print("Score: you {history.wins(:human)}, rival {history.wins(:computer)}.")
     if round.loser() == :human { Console.print("Type review to see what you could have set.") }
 
@@ -119,22 +119,19 @@ fn play_wall(
     }
 
     loop {
-      match prompt.ask_after_wall(
-        edit input,
-        question,
-        view,
-        history.finished,
-        round.matchup.rival_stamina,
-      ) {
-        :go_on => return
+      match prompt.ask(question) {
+        :enter => return
         :undo => if undo(edit round, edit rng, edit history) { break }
+        :review => Console.print(review.tell(history.finished))
+        :try_hold(_) => Console.print(not_your_turn)
+        :other(_) => {}  // The question is asked again, so that a typo can't move the duel on.
       }
     }
   }
 }
 
 fn play_round(
-  edit input: io.Reader,
+  edit prompt: Prompt,
   edit round: Round,
   level: Level,
   edit rng: Rng,
@@ -159,7 +156,7 @@ fn play_round(
 
   loop {
     played = match round.setter {
-      :human => human_turn(edit input, edit round, edit rng, edit history)
+      :human => human_turn(edit prompt, edit round, edit rng, edit history)
       :computer => computer_turn(edit round, level, edit rng)
     }
 
@@ -178,7 +175,7 @@ spec fn is_outcome(played: Turn?, round: Round) -> Bool {
 }
 
 fn human_turn(
-  edit input: io.Reader,
+  edit prompt: Prompt,
   edit round: Round,
   edit rng: Rng,
   edit history: History,
@@ -196,11 +193,10 @@ fn human_turn(
     question = hold_question(round)
 
     // With the question and its answer, this fills a terminal of 24 lines.
-    view = "\n{picture.draw(round, options)}"
-    Console.print(view)
+    prompt.show_wall("\n{picture.draw(round, options)}")
 
     loop {
-      match prompt.ask(edit input, question, view, history.finished, round.matchup.rival_stamina) {
+      match prompt.ask(question) {
         :other(name) if parse_spot(name) is some(spot) => {
           turn = round.set(spot) catch Refusal(refusal) {
             show_refusal(round, spot, refusal)
@@ -212,6 +208,7 @@ fn human_turn(
         }
         :try_hold(name) if parse_spot(name) is some(spot) => try_hold(round, spot, edit history)
         :undo => if undo(edit round, edit rng, edit history) { break }
+        :review => Console.print(review.tell(history.finished))
         :enter | :other(_) | :try_hold(_) => Console.print(
           "Type a hold's name, such as {example}. Or: try, undo, review, wall, builds, help, quit."
         )

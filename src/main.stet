@@ -7,7 +7,7 @@ import ./computer { Level }
 import ./duel
 import ./help
 import ./matchup { Matchup }
-import ./prompt { Quit }
+import ./prompt { Prompt, Quit }
 
 // A climbing duel. Add holds that you can reach, and hope that your rival can't.
 data Options {
@@ -21,15 +21,15 @@ Options is cli.Cli { level as "--level" }
 // A fresh seed is kept short, so that it's easy to type again.
 const fresh_seed_limit = 1_000_000
 
-fn choose_builds(edit input: io.Reader, rival_stamina: Stamina?, edit rng: Rng) -> Matchup {
+fn choose_builds(edit prompt: Prompt, rival_stamina: Stamina?, edit rng: Rng) -> Matchup {
   claim if succeeds {
     result.human != result.computer and result.rival_stamina == rival_stamina
   }
 
-  human = prompt.ask_build(edit input, "your", Build.all, none, rival_stamina)
+  human = prompt.ask_build("your", Build.all)
   others = Build.all.filter(build => build != human)
   suggestion = others[rng.below(others.size)]
-  computer = prompt.ask_build(edit input, "your rival's", others, suggestion, rival_stamina)
+  computer = prompt.ask_build("your rival's", others, suggestion)
   Matchup { human, computer, rival_stamina }
 }
 
@@ -45,15 +45,16 @@ fn play(seed: Int, level: Level, rival_stamina: Stamina?) {
   Console.print(
     "Add holds that you can reach, and hope that your rival can't. Type help for the rules."
   )
-  Console.print("\n{help.builds(rival_stamina)}\n")
+  var prompt = Prompt(io.stdin(), help.builds(rival_stamina))
+  prompt.show_builds()
 
   // Walls are numbered from 1, so they don't share this stream.
-  var input = io.stdin(), rng = random.stream(seed, 0)
-  matchup = choose_builds(edit input, rival_stamina, edit rng)
+  var rng = random.stream(seed, 0)
+  matchup = choose_builds(edit prompt, rival_stamina, edit rng)
   Console.print(
     "You're {matchup.human.name}, and your rival is {matchup.computer.name}. The first to {duel.walls_to_win} walls wins."
   )
-  duel.play(edit input, seed, matchup, level, edit rng)
+  duel.play(edit prompt, seed, matchup, level, edit rng)
 }
 
 fn main() -> u8 {

@@ -1,39 +1,47 @@
 // Asks the player for a line at a time.
 import io
 import unicode
-import ./body { Build, Stamina }
+import ./body { Build }
 import ./help
 import ./history { UndoRefusal }
 import ./review
-import ./round { Round }
 
 // The player typed "quit", or their input ended.
 pub data Quit {}
 
-// An answer whose meaning depends on the question. Its text is trimmed and in lower case.
-pub type Answer = enter | undo | try_hold(name: Text) | other(Text)
+// An answer whose meaning depends on how far the duel has got. Its text is trimmed and in lower
+// case.
+pub type Answer = enter | undo | review | try_hold(name: Text) | other(Text)
 
-const not_your_turn = "You can only try a hold on your turn to set."
+pub const not_your_turn = "You can only try a hold on your turn to set."
 
-// What means the same at every prompt is dealt with here. The view is what "wall" shows, and is
-// none before the first wall. "review" goes through the last of the finished walls.
-pub fn ask(
-  edit input: io.Reader,
-  question: Str,
-  view: Str?,
-  finished: [Round],
-  rival_stamina: Stamina?,
-) -> Answer {
+// It keeps the table of builds and the last wall that it showed, so that the player can see either
+// again at any question.
+pub type Prompt { input: io.Reader, builds_table: Text, last_wall: Text? = none }
+
+pub fn Prompt.new(take input: io.Reader, take builds_table: Text) -> Prompt {
+  Prompt { input, builds_table }
+}
+
+pub fn Prompt.show_builds(self) { Console.print("\n{@builds_table}\n") }
+
+pub fn Prompt.show_wall(edit self, take picture: Text) {
+  Console.print(picture)
+  @last_wall = picture
+}
+
+// What means the same at every question is dealt with here.
+pub fn Prompt.ask(edit self, question: Str) -> Answer {
   loop {
     Console.print(question)
-    line = input.read_line() else fail Quit {}
+    line = @input.read_line() else fail Quit {}
     answer = unicode.trim(line.utf8_lossy()).lower_ascii()
     match answer {
       "quit" => fail Quit {}
       "help" | "?" => Console.print("\n{help.rules()}\n")
-      "builds" => Console.print("\n{help.builds(rival_stamina)}\n")
-      "wall" => Console.print(view else "There's no wall yet.")
-      "review" => Console.print(review.tell(finished))
+      "builds" => @show_builds()
+      "wall" => Console.print(@last_wall else "There's no wall yet.")
+      "review" => return :review
       "undo" => return :undo
       "" => return :enter
       else => return if hold_to_try(answer) is some(name) {
@@ -45,53 +53,32 @@ pub fn ask(
   }
 }
 
-// Returns what follows the word "try", which may be nothing.
+// Returns what follows the word "try", which may be nothing. It has to be a word of its own, so
+// "tryg9" isn't a try.
 fn hold_to_try(answer: Str) -> Str? {
   rest = try answer.strip_prefix("try")
   name = unicode.trim(rest)
-  if rest.is_empty() or name != rest { name } else { none }
-}
 
-pub type AfterWall = go_on | undo
-
-// An unknown answer gets the question again, so that a typo can't move the duel on.
-pub fn ask_after_wall(
-  edit input: io.Reader,
-  question: Str,
-  view: Str,
-  finished: [Round],
-  rival_stamina: Stamina?,
-) -> AfterWall {
-  loop {
-    match ask(edit input, question, view, finished, rival_stamina) {
-      :enter => return :go_on
-      :undo => return :undo
-      :try_hold(_) => Console.print(not_your_turn)
-      :other(_) => {}
-    }
-  }
+  // The answer has no space at its end, so any that was trimmed came right after "try".
+  has_space_before_name = name != rest
+  if rest.is_empty() or has_space_before_name { name } else { none }
 }
 
 // An empty answer chooses the default, if there is one.
-pub fn ask_build(
-  edit input: io.Reader,
-  whose: Str,
-  choices: [Build],
-  default: Build?,
-  rival_stamina: Stamina?,
-) -> Build {
+pub fn Prompt.ask_build(edit self, whose: Str, choices: [Build], default: Build? = none) -> Build {
   claim if succeeds { choices.has(result) or default == result }
 
   names = choices.map(build => build.name).join(", ")
   hint = default.map(build => " Or press Enter for {build.name}.") else ""
   question = "Choose {whose} build: {names}.{hint}"
   loop {
-    match ask(edit input, question, view: none, finished: [], rival_stamina) {
+    match @ask(question) {
       :enter if default is some(build) => return build
       :other(name) if choices.first_where(choice => choice.name == name) is some(build) =>
         return build
       :enter | :other(_) => Console.print("That isn't one of the choices.")
       :undo => Console.print(UndoRefusal.no_hold.message)
+      :review => Console.print(review.nothing_finished)
       :try_hold(_) => Console.print(not_your_turn)
     }
   }

@@ -71,9 +71,11 @@ fn first_win(round: Round) -> Spot? {
   none
 }
 
+pub const nothing_finished = "No wall has finished yet."
+
 // Reviews the last of these walls.
 pub fn tell(finished: [Round]) -> Text {
-  round = finished.last() else return "No wall has finished yet."
+  round = finished.last() else return nothing_finished
   number = finished.size
   var turns = List<Text>()
   for index, challenge in round.challenges {
