@@ -5,6 +5,9 @@ import ./history { tries_per_wall }
 import ./round { max_gap_cm }
 import ./wall { Grip, bolt_spacing_cm, start_hold }
 
+// What the player can type at any question.
+pub const words = "try, undo, review, wall, builds, help, quit"
+
 table knack(build: Build) -> Str {
   :tall    => "reaches past holds, but can't fold up"
   :springy => "swings far, and cheaply"
@@ -79,6 +82,6 @@ pub fn rules() -> Text {
             would have left your rival a hold that wins. It's free.
 
     Type a hold's name, such as g8, to set it.
-    Or: try, undo, review, wall, builds, help, quit.
+    Or: {words}.
     """
 }

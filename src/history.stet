@@ -5,6 +5,7 @@ import ./round { Round }
 import ./route { Route }
 import ./wall { Spot }
 
+pub const walls_to_win = 3
 pub const tries_per_wall = 2
 
 pub table UndoRefusal | message: Str {
@@ -40,6 +41,10 @@ pub fn History.finish_wall(edit self, round: Round) { @finished.push(round) }
 
 pub fn History.wins(self, player: Player) -> Int {
   @finished.count(round => round.loser() != player)
+}
+
+pub fn History.duel_winner(self) -> Player? {
+  Player.all.first_where(player => @wins(player) == walls_to_win)
 }
 
 pub fn History.tries_left(self) -> Int { tries_per_wall - @tried.size }

@@ -6,6 +6,7 @@ import ./body { Build, Stamina }
 import ./computer { Level }
 import ./duel
 import ./help
+import ./history { walls_to_win }
 import ./matchup { Matchup }
 import ./prompt { Prompt, Quit }
 
@@ -52,7 +53,7 @@ fn play(seed: Int, level: Level, rival_stamina: Stamina?) {
   var rng = random.stream(seed, 0)
   matchup = choose_builds(edit prompt, rival_stamina, edit rng)
   Console.print(
-    "You're {matchup.human.name}, and your rival is {matchup.computer.name}. The first to {duel.walls_to_win} walls wins."
+    "You're {matchup.human.name}, and your rival is {matchup.computer.name}. The first to {walls_to_win} walls wins."
   )
   duel.play(edit prompt, seed, matchup, level, edit rng)
 }

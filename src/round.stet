@@ -58,6 +58,9 @@ pub fn Round.new(wall: Wall, matchup: Matchup, setter: Player) -> Round {
   Round { wall, matchup, route: Route(wall), setter }
 }
 
+// How the loser lost a round.
+pub type Ending = stuck | no_hold_to_set
+
 // Once a round has ended, whoever would have set next has lost it. They're stuck on the other's
 // hold, or have none to set.
 pub fn Round.loser(self) -> Player {

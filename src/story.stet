@@ -4,11 +4,11 @@ import ./climb { Climb }
 import ./gap { Gap }
 import ./search { Attempt }
 
-// A climber who isn't given a name is called by their build.
-pub fn tell(attempt: Attempt, name: Str? = none) -> List<Text> {
+// `who` is what a climber is called if they're too tired, such as "a tall climber".
+pub fn tell(attempt: Attempt, who: Str) -> List<Text> {
   match attempt {
     :finished(climb) => sequence(climb) + ["  Got it, with {climb.stamina()} stamina to spare."]
-    :too_tired(climb, next, needed) => sequence(climb) + why_too_tired(climb, next, needed, name)
+    :too_tired(climb, next, needed) => sequence(climb) + why_too_tired(climb, next, needed, who)
     :out_of_reach(climb) => sequence(climb) + why_out_of_reach(climb)
   }
 }
@@ -46,9 +46,8 @@ fn stuck_at(pose: Pose) -> Text {
   "  Stuck with hands on {pose.left_hand.name()} and {pose.right_hand.name()}"
 }
 
-fn why_too_tired(climb: Climb, next: Move, needed: Int, name: Str?) -> List<Text> {
+fn why_too_tired(climb: Climb, next: Move, needed: Int, who: Str) -> List<Text> {
   effort = climb.climber.build.effort(climb.pose(), next)
-  who = name else "a {climb.climber.build.name} climber"
   [
     "{stuck_at(climb.pose())}: too tired.",
     "  Next is {describe(next)}, which takes {effort} stamina, with {climb.stamina()} left.",

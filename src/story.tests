@@ -5,7 +5,9 @@ import ./route { Route }
 import ./search { attempt }
 
 fn told(build: Build, route: Route) -> Text {
-  tell(attempt(Climber(build), route)).map(line => line.trim_prefix("  ")).join("\n")
+  tell(attempt(Climber(build), route), "a {build.name} climber")
+    .map(line => line.trim_prefix("  "))
+    .join("\n")
 }
 
 test "a finished climb lists its moves and the stamina after each" {
@@ -86,15 +88,11 @@ test "a climber with nowhere to stand is told that they have no foot on" {
 
 test "every move and every reason that's told holds in the plain model" {
   build = each(Build.all)
+  who = "a {build.name} climber"
   for seed in 0..100 {
     route = drawn_route(seed)
     for climber in [Climber(build), Climber { build, stamina: 1 + seed % 20 }] {
-      _ = replay.check_attempt(
-        climber,
-        "a {build.name} climber",
-        route,
-        tell(attempt(climber, route)),
-      )
+      _ = replay.check_attempt(climber, who, route, tell(attempt(climber, route), who))
     }
   }
 }
