@@ -2,8 +2,9 @@
 import ./help
 import ./history { History }
 import ./matchup { Matchup, Player }
+import ./picture
 import ./preview { Preview }
-import ./round { Ending, Refusal, Round, Turn, max_gap_cm }
+import ./round { Challenge, Ending, Refusal, Round, Turn, max_gap_cm }
 import ./search { Attempt }
 import ./story
 import ./wall { Spot }
@@ -13,6 +14,13 @@ pub fn show_wall_heading(number: Int) { Console.print("\n======== Wall {number} 
 pub fn show_new_jug(spot: Spot) {
   Console.print("{spot.name()} has become a jug, so that this wall has a first hold.")
 }
+
+// With the question and its answer, this fills a terminal of 24 lines.
+pub fn turn_picture(round: Round, options: [Challenge]) -> Text {
+  "\n{picture.draw(round, options)}"
+}
+
+pub fn finished_picture(round: Round) -> Text { "\n{picture.draw(round, [])}\n" }
 
 // On the player's turn, the last hold that was set is their rival's.
 pub fn hold_question(round: Round) -> Text {

@@ -5,7 +5,6 @@ import ./computer { Level }
 import ./history { History, UndoRefusal }
 import ./matchup { Matchup, Player }
 import ./opening { Opening }
-import ./picture
 import ./preview { Preview }
 import ./prompt { Prompt, not_your_turn }
 import ./review
@@ -90,19 +89,27 @@ fn play_wall(
   loop {
     ending = play_round(edit prompt, edit round, level, edit rng, edit history)
     history.finish_wall(round)
-
-    prompt.show_wall("\n{picture.draw(round, [])}\n")
+    prompt.show_wall(commentary.finished_picture(round))
     commentary.show_result(round, ending, history)
+    if result_stands(edit prompt, edit round, edit rng, edit history) { return }
+  }
+}
 
-    question = commentary.question_after_wall(history)
-    loop {
-      match prompt.ask(question) {
-        :enter => return
-        :undo => if undo(edit round, edit rng, edit history) { break }
-        :review => Console.print(review.tell(history.finished))
-        :try_hold(_) => Console.print(not_your_turn)
-        :other(_) => {}  // The question is asked again, so that a typo can't move the duel on.
-      }
+// Asks until the player goes on, or takes back a hold and so reopens the wall.
+fn result_stands(
+  edit prompt: Prompt,
+  edit round: Round,
+  edit rng: Rng,
+  edit history: History,
+) -> Bool {
+  question = commentary.question_after_wall(history)
+  loop {
+    match prompt.ask(question) {
+      :enter => return true
+      :undo => if undo(edit round, edit rng, edit history) { return false }
+      :review => Console.print(review.tell(history.finished))
+      :try_hold(_) => Console.print(not_your_turn)
+      :other(_) => {}  // The question is asked again, so that a typo can't move the duel on.
     }
   }
 }
@@ -168,9 +175,7 @@ fn human_turn(
     options = round.options()
     example = (try options.first()).hold().spot
     question = commentary.hold_question(round)
-
-    // With the question and its answer, this fills a terminal of 24 lines.
-    prompt.show_wall("\n{picture.draw(round, options)}")
+    prompt.show_wall(commentary.turn_picture(round, options))
 
     loop {
       match prompt.ask(question) {
