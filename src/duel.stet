@@ -125,13 +125,13 @@ fn play_round(
     round.matchup == old round.matchup and round.wall == old round.wall
   }
 
-  // A round only ends when a climber has no way up to the other's hold, or no hold to set.
+  // A round only ends when its loser has no way up to the other's hold, or no hold to set.
   claim if succeeds {
     match result {
-      :stuck => not can_climb(round.matchup.climber(round.setter), round.route)
+      :stuck => not can_climb(round.matchup.climber(round.loser()), round.route)
         and round.challenges.last() is some(challenge)
-        and challenge.setter != round.setter
-      :no_hold_to_set => round.has_no_hold_to_set()
+        and challenge.setter != round.loser()
+      :no_hold_to_set => round.has_no_hold_to_set() and round.loser() == round.setter
     }
   }
 

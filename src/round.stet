@@ -63,11 +63,7 @@ pub type Ending = stuck | no_hold_to_set
 
 // Once a round has ended, whoever would have set next has lost it. They're stuck on the other's
 // hold, or have none to set.
-pub fn Round.loser(self) -> Player {
-  claim result == @setter  // The claims about who opens the next wall rely on this.
-
-  @setter
-}
+pub fn Round.loser(self) -> Player { @setter }
 
 fn Round.misplacement(self, spot: Spot) -> Refusal? {
   last = @route.target().spot
