@@ -3,7 +3,7 @@
 ## Rules that must always hold
 1. A challenge counts only if its setter can climb it, and the computer never sets a hold that it can't reach. A wall's first hold counts only if both climbers can climb it, so nobody loses a wall by failing to match it.
 2. No printed sequence asks for more reach or stamina than its climber has, and nobody is called stuck when there's a way up that they have the stamina for. With `--rival-stamina N`, the rival's stamina is N.
-3. A climber uses only what's on the route, and moves one limb at a time, except in a swing.
+3. A climber uses no hold that isn't on, and moves one limb at a time, except in a swing.
 4. Whoever opens a wall has a hold to set. A wall differs from its seed's usual one just when the player is told so, and only by the hold that's named.
 5. A hard rival that has a hold which wins the wall before the player can set another sets such a hold.
 6. The same seed, options and answers give the same duel. Naming the stamina that the rival's build already has gives the same walls, holds and score as naming none.

@@ -1,18 +1,60 @@
 # Match My Reach
 
-A climbing duel between differently built bodies, played a line at a time in a terminal. You and a
-computer climber take turns to add a hold to a route. Set one that you can climb to, and hope that
-your rival can't find another way. The first to three walls wins.
+Match My Reach is a climbing duel that you play in a terminal, a line at a time. It comes from a
+game that climbers play, where they take turns to add a hold to a route until one of them can't
+follow. Here your rival is the computer, and the two of you have differently built bodies. You look
+for a hold that your body can get to and theirs can't. The program works out the hand and foot moves
+for both of you, and shows how each got up or where they got stuck. The first to win three walls
+wins the duel.
+
+## Reading a wall
+A wall has three kinds of hold for the hands, and one for the feet alone.
+- A **jug** (`U`) is a big handle, which is easy for anyone to hold.
+- A **sloper** (`O`) is a rounded hold with no edge, which is more tiring for most climbers.
+- A **crimp** (`=`) is a thin edge for the fingertips, which tires all but the strong.
+- A **chip** (`.`) is too small for a hand, but a foot can stand on it.
+
+This is a wall as you see it on your first turn:
+
+     20 |       =     =                 U |
+     19 | =     =              =          |
+     18 |             =  =  U             |
+     17 | .  U        =        O     .    |
+     16 |    O     .  .     U     U       |
+     15 |    U           .  O     =     . |
+     14 |    U  .     U  =     .          |
+     13 | O  U              =  .  .       |
+     12 |    =     U  U           .  .    |
+     11 |    O  O  =        .           . |
+     10 |    =       (U)    . (O)    .    |  e10: 9 left  h10: 8 left
+      9 |                . (U) . (U)(O)   |  g9: 9 left  i9: 9 left  j9: 8 left
+      8 | =    (=)       . (U)       .    |  c8: 7 left  g8: 9 left
+      7 |          . (=)   (=)   (U)    . |  e7: 7 left  g7: 7 left  i7: 9 left
+      6 |       .     . [U]               |
+      5 | .                       .       |
+      4 |                   .        .    |
+      3 | .  .                            |
+      2 | .        .                      |
+      1 |             .     .             |
+          a  b  c  d  e  f  g  h  i  j  k
+      U jug   O sloper   = crimp   . foot chip   [ ] on the route   ( ) you can set
+    Which hold do you set?
+
+Each place in the grid is a bolt hole. You name a hold by its column's letter and then its row's
+number, like a chess square. The holds in square brackets are on the route, which so far has only
+the starting jug, f6. The holds in round brackets are the ones that you can *set*, which means to
+add to the route. Each is also named beside its row, so "g9: 9 left" says that you'd get to the jug
+at g9 with 9 stamina left. Stamina is the strength that a climb uses up.
+
+## Building and playing
+With Stet installed, run these commands in this folder:
 
     stet build
-    tmp/main                          # a fresh seed, which it prints
-    tmp/main --seed 7 --level hard    # the levels are easy, normal and hard
-    tmp/main --rival-stamina 7        # any whole number from 1 to 20
+    tmp/main --seed 7
 
-Choose your build and your rival's, and then name a hold on each turn. The wall marks the ones that
-you can set, with the stamina that each would leave you. At any prompt, you can also type `wall`,
-`builds`, `help` or `quit`, or one of the three words below. With `--seed 7`, answer `tall`,
-`springy`, `g9` and `e14`, and you lose the first wall:
+The game asks for your build, which is your kind of body, and then your rival's. Answer `tall` and
+`springy`, and you get the wall above. Type `g9` to set that hold. Your rival matches it, which
+means that they climb to it too, and then sets g13. Now type `e14`, and you lose the first wall:
 
     Your rival (springy) sets e18 (crimp), and climbs it:
       [10] start
@@ -33,7 +75,51 @@ you can set, with the stamina that each would leave you. At any prompt, you can 
       Next is left hand to e18 (crimp), which takes 3 stamina, with 2 left.
       The easiest way takes 11 in all, and a tall climber has 10.
 
-The number in brackets is the stamina that's left after that line's moves.
+The number in brackets is the stamina that's left after that line's moves. At any question, you can
+also type `wall` to see the wall again, `builds` for the table of builds, `help` or `?` for the
+rules, or `quit`.
+
+The same seed always gives the same walls. If you leave it out, the game picks one and prints it.
+The option `--level` sets how well your rival thinks, and can be `easy`, `normal` or `hard`. It's
+`normal` unless you choose another.
+
+## The rules
+- You and your rival take turns to add a hold to the route. It has to be higher than the last, and
+  within 125 cm of it. Bolt holes are 25 cm apart.
+- The setter climbs to it first, or it doesn't count. Then the other climber tries, by any way they
+  can find. Whoever gets stuck, or has no hold to set, loses the wall.
+- A wall's first hold has to be one that you can both climb.
+- A hold on the top row wins the wall, even if it's matched.
+- Every climb starts on f6 with full stamina, and ends with a hand on the new hold. Hands use the
+  route's holds. Feet use those too, and any chip.
+- One limb moves at a time. Feet move for free. A hand costs stamina by the hold's kind, and 1 more
+  with a foot off. It can't move with both feet off.
+- In a swing, both hands fly to a jug or a sloper, and both feet come off. It costs the hold's
+  stamina, and the build's "+swing" on top.
+- Hands may cross by one column, and feet not at all.
+
+To *top out* is to set a hold on the top row, and to *stump* the other climber is to set one that
+they can't match. You set first on wall 1, and after that the last wall's loser does. A first hold
+that you can both climb counts even if it can't be added to, so a wall can be won before its loser
+has had a turn.
+
+## The builds
+A tall climber reaches past holds, and a springy one swings far and cheaply. A strong climber makes
+light work of crimps, and a bendy one steps high and likes slopers.
+
+A body starts with both hands on f6, and its feet on e1 and g1. A foot may also hang. Hands stay
+within the *span* of each other, and feet within the *stride*. Each foot is within the *reach* of
+each hand, and at least the *tuck* below it. In a swing, neither hand travels more than the *swing*.
+Both feet may share a chip or a hold, so stride never decides who gets up.
+
+| Build   | Span | Reach | Stride | Tuck | Swing | Stamina | Jug | Sloper | Crimp | +Swing |
+|---------|-----:|------:|-------:|-----:|------:|--------:|----:|-------:|------:|-------:|
+| tall    |  200 |   230 |    150 |  100 |   100 |      10 |   1 |      2 |     3 |      4 |
+| springy |  175 |   200 |    135 |   75 |   150 |      10 |   1 |      2 |     3 |      2 |
+| strong  |  160 |   190 |    125 |   75 |   125 |      10 |   1 |      2 |     1 |      4 |
+| bendy   |  160 |   190 |    175 |   50 |   100 |       9 |   1 |      1 |     4 |      5 |
+
+The lengths are in centimeters. The last four columns are what a move costs in stamina.
 
 ## Try, undo and review
 A hold wins if it tops out, stumps the other climber, or leaves them no hold to set.
@@ -55,15 +141,18 @@ above ends with the hold that you missed, and the first reply that would have be
       Loses: e14 (to i15), g15 (to e17), g16 (to g18), i16 (to g18), h17 (to g18)
 
 ## Your rival's stamina
-The level only changes how well your rival thinks. With `--rival-stamina N`, where N is from 1 to
-20, they start every climb with N stamina in place of their build's. Their reach, what each move
-costs them and your own body stay the same. The holds that they set, the holds that are marked for
-you, `try` and `review` all go by N. The table of builds keeps its usual numbers, and a line below it
-gives N.
+The level doesn't change your rival's body, but you can make them tired or tireless:
 
-Against a tired rival, you can often win a wall before they've had a turn to set. They match your
-first hold, but can't add to it. You have such a hold on about 76% of walls when they have 1 stamina,
-29% with 4, and 3% with 7.
+    tmp/main --seed 7 --level hard --rival-stamina 7
+
+With `--rival-stamina N`, where N is a whole number from 1 to 20, they start every climb with N
+stamina in place of their build's. Their reach, what each move costs them and your own body stay the
+same. The holds that they set, the holds that are marked for you, `try` and `review` all go by N.
+The table of builds keeps its usual numbers, and a line below it gives N.
+
+Against a tired rival, you can often win a wall with your first hold, which they match but can't add
+to. That's rare with the builds' own stamina. You have such a hold on about 76% of walls when they
+have 1 stamina, 29% with 4, and 3% with 7.
 
 A rival with less than 4 may be too tired for every first hold on a wall. Then the leftmost hold
 from d7 to h7 becomes a jug, which anyone can climb with 1 stamina, so that whoever opens the wall
@@ -72,103 +161,48 @@ heading says so, as in "e7 has become a jug, so that this wall has a first hold.
 whoever opens the wall, and neither `wall` nor `undo` repeats it. Your turn then fills 24 lines, so
 a 24-line terminal has to be scrolled back to see it.
 
-## The rules
-- You and your rival take turns to add a hold to the route. It has to be higher than the last, and
-  within 125 cm of it. Bolt holes are 25 cm apart.
-- The setter climbs to it first, or it doesn't count. Then the other climber tries, by any way they
-  can find. Whoever gets stuck, or has no hold to set, loses the wall.
-- A wall's first hold has to be one that you can both climb.
-- A hold on the top row wins the wall, even if it's matched.
-- Every climb starts on f6 with full stamina, and ends with a hand on the new hold. Hands use the
-  route's holds. Feet use those too, and any chip.
-- One limb moves at a time. Feet move for free. A hand costs stamina by the hold's kind, and 1 more
-  with a foot off. It can't move with both feet off.
-- In a swing, both hands fly to a jug or a sloper, and both feet come off. It costs the hold's
-  stamina, and the build's "+swing" on top.
-- Hands may cross by one column, and feet not at all.
+## What's proved, and what's only tested
+The proofs are against the rules as src/rulebook.stet states them, and hold for every stamina from 1
+to 20. They cover how things are decided. Reading your options and answers and printing the results
+are only tested, and nothing rules out a crash or a search that never ends.
 
-## The builds
-A body starts with both hands on f6, and its feet on e1 and g1. A foot may also hang. Hands stay
-within the *span* of each other, and feet within the *stride*. Each foot is within the *reach* of
-each hand, and at least the *tuck* below it. In a swing, neither hand travels more than the *swing*.
-Both feet may share a chip or a hold, so stride never decides who gets up.
+**Every climb is real.** It's proved that each sequence begins at the start, uses only what's on its
+route, and moves one limb at a time except in a swing. It keeps within the table's numbers, or the
+stamina that you chose for your rival. Each move is also checked against the rules as it's added.
 
-| Build   | Span | Reach | Stride | Tuck | Swing | Stamina | Jug | Sloper | Crimp | +Swing |
-|---------|-----:|------:|-------:|-----:|------:|--------:|----:|-------:|------:|-------:|
-| tall    |  200 |   230 |    150 |  100 |   100 |      10 |   1 |      2 |     3 |      4 |
-| springy |  175 |   200 |    135 |   75 |   150 |      10 |   1 |      2 |     3 |      2 |
-| strong  |  160 |   190 |    125 |   75 |   125 |      10 |   1 |      2 |     1 |      4 |
-| bendy   |  160 |   190 |    175 |   50 |   100 |       9 |   1 |      1 |     4 |      5 |
+**Nobody is stuck unfairly.** It's proved that a climber finishes whenever they have the stamina for
+some way up, by the least tiring way, and of those the shortest. One who's too tired stops on a
+least tiring way, at the first move that they can't pay for, and its total is right. A hold is out
+of reach only if no stamina would get there. It's only tested that a climber who can't reach is
+shown as close as they can get, with the right distances.
 
-## What's proved, and what's tested
-**Proved,** against the rules as src/rulebook.stet states them:
-- The builds have the numbers in the table above, and every climb starts where the rules say.
-- Every sequence, finished or not, keeps within its climber's reach and stamina, uses only what's on
-  its route, and moves one limb at a time except in a swing.
-- Your rival's stamina is the one that you chose, or else their build's, and yours is your build's.
-  Everything in this list holds for each stamina from 1 to 20.
-- A climber finishes whenever there's a way up that they have the stamina for. The way that's found
-  is the least tiring, and of those the shortest.
-- A hold is called out of reach only if no amount of stamina would get there. A climber who's too
-  tired stops on a least tiring way, at the first move that they can't pay for, and that way's total
-  is right.
-- A hold is accepted just when it's on the wall, higher than the last, within 125 cm of it, and its
-  setter can climb to it with the holds that are on by then. For a wall's first hold, the other
-  climber has to be able to as well. A hold that's refused changes nothing.
-- A setter's options are exactly those holds. Your rival chooses one of them whenever there is one.
-- On hard, they choose a hold that's on the top row or that you can't match, whenever they have one.
-  Failing that, they choose one that you can't add to, whenever they have one.
-- Whoever opens a wall has a hold to set, on every wall of every seed. Nobody loses a wall by failing
-  to match its first hold. A wall is changed only if it has no first hold to set, which takes a
-  rival with less than 4 stamina.
-- A wall differs from its seed's usual one just when you're told so as it begins, and only by the
-  hold that's named, which wasn't a jug and now is.
-- A wall ends only when a climber has no way up to the other's hold, or has no hold to set. That
-  climber sets first on the next wall, and the player does on the first.
-- `try` and `review` find that a hold wins just when it tops out, stumps the other climber or leaves
-  them no hold to set. Setting such a hold leaves them stuck or with no hold, and no other does.
-- For a turn, `review` rates every hold that could have been set, and no other. After a safe hold
-  your rival has none that wins, and the reply that's named for a losing hold does win.
-- A new try uses up one of your tries, and is refused if you have none left. A repeat is always free.
-- An undo is allowed just when you still have it, and have set a hold on this wall. It leaves the
-  same wall and builds, the holds from before your last, and your turn to set. It gives back no try.
-  One that's refused changes nothing.
+**Walls are won by the rules.** It's proved that a hold is accepted, and is among the setter's
+options, just when the rules allow it, and that a refused one changes nothing. Whoever opens a wall
+has a hold to set, and nobody loses by failing to match the first. A wall ends only when its loser
+is stuck or has no hold, and they open the next. It's only tested that a wall does end at the first
+hold that isn't matched, and that the verdict and the score are right.
 
-The proofs cover how each of those things is decided. Reading your options and answers, and printing
-the results, are only tested. So is handing out two tries for each wall and one undo for each duel.
-The proofs also don't rule out a crash, or a search for a way up that never ends.
+**Your rival plays fair.** It's proved that they choose a hold that counts whenever there is one. On
+hard, they choose one that tops out or stumps you if they can, and failing that one that you can't
+add to. The rest of what they prefer is only tested, as is that the duel plays their choice at the
+level that you asked for.
 
-**Checked by the compiler:** once the seed is chosen, a duel uses no clock and no unseeded chance.
+**A seed repeats.** The compiler checks that a duel uses no clock and no unseeded chance. It's
+proved that a wall differs from its seed's just when you're told so, and only by the named hold
+becoming a jug. That takes a wall with no first hold, and a rival with less than 4 stamina. Which
+hold it is, and the rest of what's on a wall, are only tested.
 
-**Checked on every call:** each move that's found is checked against the rules as it's added to a
-sequence. It's proved that this check only ever refuses a move for lack of stamina.
+**Try, review and undo can be trusted.** It's proved that `try` and `review` find that a hold wins
+just when it does. For a turn, `review` rates just the holds that you could have set, a safe one
+leaves your rival no win, and the reply to a losing one does win. A new try uses one up, and a
+repeat is free. An undo works just when you have it and have set a hold on this wall, and goes back
+to before that hold. It's only tested that you're handed two tries a wall and one undo a duel, that
+the right turns are reviewed, and that looking and taking back leave no trace.
 
-**Only tested:**
-- The printed text, who's given each wall, the reason that's given, and the score. A test referee
-  follows eighteen whole duels line by line. They cover each pair of builds and every way to end a
-  wall, and five have a chosen stamina. The referee keeps its own turns and score, and replays each
-  sequence and fall in a simple model of the rules. It asks the proved code which holds can be set.
-- That giving your rival their build's own stamina changes no wall, hold or score, in a duel against
-  each build.
-- That the duel plays the hold that was chosen, at the level that you asked for, and that a wall
-  does end at the first hold that isn't matched.
-- That looking and taking back leave no trace on the walls, your rival's holds or the score. At each
-  of your turns in a duel on each level, a detour has to leave the rest of the duel the same.
-- What `try` and `review` print, which wall and turns are reviewed, the order of the holds, and that
-  the reply that's named is the first. The referee checks these in three more duels, and counts the
-  tries on each wall.
-- That a climber who can't reach is shown as close as their stamina gets them, and the distances
-  that explain it. These are compared with the model.
-- How many options easy and normal weigh, and the rest of what the computer prefers.
-- That no build is hopeless. In 1,200 walls where both climbers take any win and otherwise choose at
-  random, each build has to win from 40% to 60% of its walls.
-- That stride never decides who gets up, and that each other length can. The model climbs 200 routes
-  on real walls, with and without each limit.
-- Roughly how often a first hold beats a tired rival, on 120 walls. The percentages that this page
-  gives for that were measured on 7,200.
-- The rest of what's on a wall, which hold becomes a jug, the words and the place of the line that
-  says so, and that a seed repeats.
-- The prompts, the command line and the exit codes. Each word that `help` offers is tried at each
-  kind of prompt.
-- That your turn fits in a terminal of 80 columns by 24 lines, and names your rival's last hold.
-- That the program prints this page's rules, table and samples. The tests read them from here.
+**The rest is only tested.** A referee follows 21 whole duels line by line, and replays each climb
+in a simple model, though it asks the proved code which holds can be set. Other tests check the
+prompts and exit codes, that your turn fits in 80 columns by 24 lines, and that stride never
+decides. Each build has to win from 40% to 60% of its walls when both climbers take any win and
+otherwise choose at random. The percentages for a tired rival were measured on 7,200 walls, and are
+roughly checked on 120. The tests read this page's rules, table and samples, and compare them with
+the program's.

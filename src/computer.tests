@@ -48,7 +48,7 @@ test "a hold that follows is only a way on if the rival can climb to it" (seed: 
   expect chosen(with_a_dead_end + [hold("f12", :crimp)], :hard, seed) == at("f9")
 }
 
-// Such a hold counts, as README.md says of a tired rival.
+// README.md has the rule that such a hold counts.
 test "a hard computer opens with a hold that its rival matches but can't add to" (seed: Int) {
   expect chosen_in(Round(wall_of(with_a_dead_end), tall_and_springy, :computer), :hard, seed)
     == at("f9")

@@ -43,11 +43,21 @@ test "the builds are printed with README.md's numbers" with scenarios {
 expect readme.contains(stride_note)
 
 test "README.md's sample is what the program prints" with scenarios {
-  start = each("    Your rival", "    Wall 1")
+  start = each("     20 |", "    Your rival", "    Wall 1")
   sample = readme.split_text("\n\n").first_where(block => block.starts_with(start))
     else panic("README.md has no sample")
   with_program(() => {
     output = sample_duel.transcript(["g9", "e14", "review"])
     expect output.contains(sample.lines().map(line => line[4..]).join("\n"))
+  })
+}
+
+test "README.md's commands run, and the first is the sample's" with scenarios {
+  commands = readme.lines().filter_map(line => line.strip_prefix("    tmp/main "))
+  expect commands.first() == sample_duel.arguments()
+  with_program(() => {
+    for arguments in commands {
+      expect transcript(arguments, sample_duel.input([])).contains("\nWhich hold do you set?\n")
+    }
   })
 }
