@@ -35,7 +35,7 @@ pub fn Opening.new(wall: Wall, matchup: Matchup, setter: Player) -> Opening {
   var eased_wall = wall
   new_jug = eased_wall.make_opener_a_jug()
   eased = Round(eased_wall, matchup, setter)
-  proof opener_has_a_hold(eased)
+  proof opener_has_a_hold(eased)  // Any build can climb a jug with 1 stamina.
   Opening { round: eased, new_jug }
 }
 

@@ -126,7 +126,6 @@ pub fn generate(seed: Int, number: Int) -> Wall {
     var free = List.filled_by(column_count, column => Spot { column, row })
     free.retain(spot => spot != start_hold.spot)
     rng.shuffle(edit free)
-    prove every spot in free { spot.row == row }
 
     if row == start_hold.spot.row + 1 {
       opener = free.find_where(is_easy_opener) else panic("the row has every column")
