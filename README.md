@@ -167,8 +167,9 @@ to 20. They cover how things are decided. Reading your options and answers and p
 are only tested, and nothing rules out a crash or a search that never ends.
 
 **Every climb is real.** It's proved that each sequence begins at the start, uses only what's on its
-route, and moves one limb at a time except in a swing. It keeps within the table's numbers, or the
-stamina that you chose for your rival. Each move is also checked against the rules as it's added.
+route, and moves one limb at a time except in a swing. It keeps within its build's numbers in the
+table, except that a stamina which you chose for your rival takes the place of theirs. Each move is
+also checked against the rules as it's added.
 
 **Nobody is stuck unfairly.** It's proved that a climber finishes whenever they have the stamina for
 some way up, by the least tiring way, and of those the shortest. One who's too tired stops on a
